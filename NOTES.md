@@ -1,0 +1,18 @@
+# Notes
+
+## Open questions about the spec
+- **Which distance and which test?** The spec names neither. This uses total variation distance,
+  which stays finite when a category is new, and tests that treat the reference as a sample too.
+- **Whose sample size?** The threshold is applied to both the reference and the recent items.
+- **What rotates a block?** Either a count of items or the caller, who may have a timer. The package
+  reads no clock.
+
+## Rules that must always hold
+1. My recent counts add up exactly to the items in the live blocks.
+2. I'm told of drift only when the sample size, distance and significance thresholds are all met,
+   and always when they are.
+3. A category that my reference never saw doesn't give me an infinite or undefined score.
+4. Pooling loses none of my items, and doesn't hide a rare or new category that floods the stream.
+5. When I'm told of drift, I'm told who is responsible, and the biggest movers come first.
+6. Every newcomer and every disappearance is listed, and nothing else is called one.
+7. A stream that hasn't changed is called significant no more often than I allowed.

@@ -1,0 +1,3 @@
+# drift
+
+A Stet package that compares the recent mix of categories in a stream against a reference.
