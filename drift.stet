@@ -2,3 +2,8 @@
 // responsible when the difference is both large and significant.
 
 pub module
+
+import ./mix
+
+pub type Mix<C: Key + Copy + Owned> = mix.Mix<C>
+pub type CountError = mix.CountError

@@ -1,0 +1,73 @@
+// Counts how many items fall in each category.
+
+// The largest Size. Two totals can be multiplied exactly in an i128.
+internal const max_total = 1 << 56
+
+// A count for each category that has been seen, in the order that they first appeared.
+pub type Mix<C: Key + Copy + Owned> { pub readonly counts: Map<C, Int>, pub readonly total: Size }
+  claim @total == @counts.values().sum()
+  claim every _, count in @counts { count > 0 }
+
+pub type CountError = negative | too_many
+
+pub CountError is Shown {
+  fn text(self) -> Text {
+    match self {
+      :negative => "a count can't be negative"
+      :too_many => "a mix can't hold more than 2^56 items"
+    }
+  }
+}
+
+pub fn Mix.new() -> Mix<C> {
+  claim result.total == 0 and result.counts.is_empty()
+
+  Mix { counts: Map(), total: 0 }
+}
+
+// Counts a list of items.
+pub fn Mix.of(items: [C]) -> Mix<C> {
+  claim result.total == items.size
+  claim every category: C { result.count_of(category) == items.count_of(category) }
+
+  var mix = Mix<C>.new()
+  for item in items { mix.increase(item, 1) }
+  mix
+}
+
+// Takes counts that were made elsewhere, or the `counts` of a mix that was saved.
+pub fn Mix.of_counts(counts: Map<C, Int>) -> Mix<C> fails CountError {
+  var mix = Mix<C>.new()
+  for category, count in counts { mix.add(category, count) }
+  mix
+}
+
+pub fn Mix.count_of(self, category: read C) -> Size { @counts.get(category) else 0 }
+
+// Adds items of one category. Adding 0 doesn't make the category known.
+pub fn Mix.add(edit self, category: read C, count: Int = 1) fails CountError {
+  claim fails == (count < 0 or old @total + count > max_total)
+  claim if fails { identical(self, old self) }
+  claim if succeeds { @has_gained(old self, category, count) }
+
+  if count < 0 { fail :negative }
+  if count > max_total - @total { fail :too_many }
+  if count > 0 { @increase(category, count) }
+}
+
+// Like add, for counts that don't come from outside.
+internal fn Mix.increase(edit self, category: read C, count: Size) {
+  require count > 0
+
+  claim @has_gained(old self, category, count)
+
+  @total += count
+  @counts.get_or_insert(category, 0) += count
+}
+
+// Whether this is `before` with more items of one category, and no other change.
+pub spec fn Mix.has_gained(self, before: Mix<C>, category: C, count: Int) -> Bool {
+  @total == before.total + count and every other: C {
+    @count_of(other) == before.count_of(other) + if other == category { count } else { 0 }
+  }
+}
