@@ -42,10 +42,10 @@ pub fn Mix.of_counts(counts: Map<C, Int>) -> Mix<C> fails CountError {
   mix
 }
 
-pub fn Mix.count_of(self, category: read C) -> Size { @counts.get(category) else 0 }
+pub fn Mix.count_of(self, category: C) -> Size { @counts.get(category) else 0 }
 
 // Adds items of one category. Adding 0 doesn't make the category known.
-pub fn Mix.add(edit self, category: read C, count: Int = 1) fails CountError {
+pub fn Mix.add(edit self, category: C, count: Int = 1) fails CountError {
   claim fails == (count < 0 or old @total + count > max_total)
   claim if fails { identical(self, old self) }
   claim if succeeds { @has_gained(old self, category, count) }
@@ -56,13 +56,27 @@ pub fn Mix.add(edit self, category: read C, count: Int = 1) fails CountError {
 }
 
 // Like add, for counts that don't come from outside.
-internal fn Mix.increase(edit self, category: read C, count: Size) {
+internal fn Mix.increase(edit self, category: C, count: Size) {
   require count > 0
 
   claim @has_gained(old self, category, count)
 
   @total += count
   @counts.get_or_insert(category, 0) += count
+}
+
+// Adds all the items of another mix.
+internal fn Mix.absorb(edit self, other: Mix<C>) {
+  claim @total == old @total + other.total
+  claim every category: C {
+    @count_of(category) == (old self).count_of(category) + other.count_of(category)
+  }
+
+  for category, count in other.counts {
+    invariant @total + _rest.entry_list().sum(entry => entry.value) == old @total + other.total
+
+    @increase(category, count)
+  }
 }
 
 // Whether this is `before` with more items of one category, and no other change.
