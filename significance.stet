@@ -1,0 +1,76 @@
+// Works out how likely a difference between two samples would be, if both came from the same mix.
+// The reference is treated as a sample too, so a small one isn't trusted more than it deserves.
+
+pub type Fraction = F64 where 0.0 <= it <= 1.0
+
+// A number of items in each of the two samples.
+pub data Counts { reference: Size, recent: Size }
+
+internal fn Counts.both(self) -> Int { @reference + @recent }
+
+internal fn total_of(parts: [Counts]) -> Counts {
+  Counts { reference: parts.sum(part => part.reference), recent: parts.sum(part => part.recent) }
+}
+
+// The recent share less the reference share, multiplied by both totals so that it's exact.
+internal fn scaled_change(part: Counts, totals: Counts) -> i128 {
+  i128(part.recent) * totals.reference - i128(part.reference) * totals.recent
+}
+
+// The p-value of Pearson's chi-square test that two samples are split among the parts in the same
+// way. It's only accurate if each part is expected to have several items in each sample.
+internal fn chi_square_test(parts: [Counts]) -> Fraction {
+  require parts.all(part => part.both() > 0)
+
+  totals = total_of(parts)
+  if parts.size < 2 or totals.reference == 0 or totals.recent == 0 { return 1.0 }
+
+  // With two samples, the usual sum of (observed - expected)^2 / expected comes to this. It divides
+  // by a part's count in both samples together, which isn't 0 even for a new category.
+  var sum = 0.0
+  for part in parts {
+    sum += F64(scaled_change(part, totals)).powi(2) / F64(part.both())
+  }
+
+  chi_square_tail(sum / (F64(totals.reference) * F64(totals.recent)), parts.size - 1)
+}
+
+// The chance that a chi-square variable is at least `statistic`. For whole degrees of freedom
+// that's a finite sum (Abramowitz and Stegun, 26.4.4 and 26.4.5). Each term is worked out from its
+// logarithm, since its factors can overflow.
+fn chi_square_tail(statistic: F64, degrees_of_freedom: Int) -> Fraction {
+  half = statistic / 2.0
+  if half == 0.0 { return 1.0 }
+
+  is_odd = degrees_of_freedom % 2 == 1
+  ln_half = half.ln()
+  var tail = if is_odd { half.sqrt().erfc() } else { 0.0 }
+  for step in 0..degrees_of_freedom / 2 {
+    power = F64(step) + if is_odd { 0.5 } else { 0.0 }
+    tail += (power * ln_half - half - (power + 1.0).ln_gamma()).exp()
+  }
+
+  // Rounding can take the sum just past 1.
+  if tail > 1.0 { 1.0 } else { tail }
+}
+
+// An upper bound on the chance that a part's items would be split between the samples at least this
+// unevenly, in this direction. It's the Chernoff bound on Fisher's exact test (Hoeffding 1963,
+// theorems 1 and 4), so unlike the chi-square test it holds however few items are expected.
+internal fn split_chance(part: Counts, totals: Counts) -> F64 {
+  require totals.reference > 0 and totals.recent > 0
+
+  fraction = F64(part.both()) / F64(totals.both())
+  excess = F64(scaled_change(part, totals)) / F64(totals.both())
+  recent = surprise(part.recent, fraction * F64(totals.recent), excess)
+  reference = surprise(part.reference, fraction * F64(totals.reference), -excess)
+  (-(recent + reference)).exp()
+}
+
+// Returns count * ln(count / expected). `excess` is count - expected, worked out from integers,
+// because the ratio of two large and close counts would lose the digits that matter.
+fn surprise(count: Size, expected: F64, excess: F64) -> F64 {
+  if count == 0 { return 0.0 }
+  is_close = excess.abs() < expected / 2.0
+  F64(count) * if is_close { (excess / expected).log1p() } else { (F64(count) / expected).ln() }
+}
