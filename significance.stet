@@ -1,7 +1,7 @@
 // Works out how likely a difference between two samples would be, if both came from the same mix.
 // The reference is treated as a sample too, so a small one isn't trusted more than it deserves.
 
-pub type Fraction = F64 where 0.0 <= it <= 1.0
+import ./numbers { Fraction }
 
 // A number of items in each of the two samples.
 pub data Counts { reference: Size, recent: Size }

@@ -1,8 +1,7 @@
 // Keeps the counts of a stream's recent items in rotating blocks.
 
 import ./mix { Mix }
-
-pub type Positive = Int where it >= 1
+import ./numbers { Positive }
 
 // How much of a stream counts as recent.
 pub data Span {
