@@ -4,6 +4,27 @@
 pub module
 
 import ./mix
+import ./numbers
+import ./report
+import ./significance
 
 pub type Mix<C: Key + Copy + Owned> = mix.Mix<C>
 pub type CountError = mix.CountError
+
+pub type Thresholds = report.Thresholds
+pub type Positive = numbers.Positive
+pub type Fraction = numbers.Fraction
+pub type Level = report.Level
+
+pub type Report<C> = report.Report<C>
+pub type Verdict = report.Verdict
+pub type Counts = significance.Counts
+
+// Compares two mixes that have already been counted.
+pub fn compare<C: Key + Copy + Owned>(
+  reference: Mix<C>,
+  recent: Mix<C>,
+  thresholds: Thresholds = Thresholds {},
+) -> Report<C> {
+  report.compare(reference, recent, thresholds)
+}

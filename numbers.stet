@@ -4,3 +4,17 @@ pub type Positive = Int where it >= 1
 
 // This rules out NaN and the infinities too.
 pub type Fraction = F64 where 0.0 <= it <= 1.0
+
+// Fractions are worked out to 15 decimal places, the most that every F64 keeps apart.
+const steps = 1_000_000_000_000_000
+
+// Divides in integers and rounds down, so that comparing the result with a threshold such as 0.1
+// gives the exact answer, however large the counts are.
+internal fn ratio(part: i128, whole: i128) -> Fraction {
+  require 0 <= part <= whole and whole > 0
+
+  claim never panics
+
+  units = Int(part.mul_div(steps, whole, :floor) else panic("a fraction's steps fit in an i128"))
+  F64(units) / F64(steps)
+}

@@ -1,0 +1,107 @@
+// Compares two mixes, and decides whether the difference is drift.
+
+import ./mix { Mix }
+import ./numbers { Fraction, Positive, ratio }
+import ./pooling { Part, is_common, pool, side_by_side }
+import ./significance { Counts, chi_square_test, scaled_change }
+
+// 0 would be met only by underflow, and 1 even by two identical mixes.
+pub type Level = F64 where 0.0 < it < 1.0
+
+pub data Thresholds {
+  // Sample size: how many items the reference and the recent mix each need.
+  min_items: Positive = 200,
+  // Distance: the share of the items that must have changed category.
+  min_distance: Fraction = 0.1,
+  // Significance: how often one report may take chance for a real change.
+  max_p_value: Level = 0.01,
+  // A category is pooled if the smaller mix is expected to have fewer items of it than this. Below
+  // 5, the chi-square test's p-values become too small.
+  min_expected: Positive = 5,
+}
+
+// The first of these that applies.
+pub type Verdict =
+  | too_few_items    // One of the mixes has fewer than min_items.
+  | too_sparse       // Every category was pooled, so there was nothing to compare.
+  | not_large        // The distance is below min_distance.
+  | not_significant  // The distance is large, but could be chance.
+  | drift
+
+pub data Report<C> {
+  verdict: Verdict,
+  totals: Counts,
+  // The total variation distance after pooling, which is the share of the recent items that would
+  // have to change category to match the reference. It's 0 if either mix is empty.
+  distance: Fraction,
+  // The chance of a difference this striking if nothing had changed. It's 1 if either mix is empty.
+  p_value: Fraction,
+}
+
+pub fn Report.has_drifted(self) -> Bool { @verdict is :drift }
+
+internal fn compare<C: Key + Copy + Owned>(
+  reference: Mix<C>,
+  recent: Mix<C>,
+  thresholds: Thresholds,
+) -> Report<C> {
+  claim result.totals.reference == reference.total and result.totals.recent == recent.total
+  claim result.has_drifted()
+    == (reference.total >= thresholds.min_items
+      and recent.total >= thresholds.min_items
+      and result.distance >= thresholds.min_distance
+      and result.p_value <= thresholds.max_p_value)
+
+  totals = Counts { reference: reference.total, recent: recent.total }
+  rows = side_by_side(reference, recent)
+  if totals.reference == 0 or totals.recent == 0 {
+    return Report { verdict: :too_few_items, totals, distance: 0.0, p_value: 1.0 }
+  }
+
+  parts = pool(rows, totals, thresholds.min_expected, thresholds.max_p_value)
+  distance = distance_between(parts, totals)
+  var p_value = spread_p_value(parts, totals, thresholds.min_expected)
+  for part in parts { p_value = min(p_value, part.p_value) }
+  is_all_pooled = parts.all(part => part.group is :pooled)
+  verdict = judge(totals, distance, p_value, is_all_pooled, thresholds)
+  Report { verdict, totals, distance, p_value }
+}
+
+fn judge(
+  totals: Counts,
+  distance: Fraction,
+  p_value: Fraction,
+  is_all_pooled: Bool,
+  thresholds: Thresholds,
+) -> Verdict {
+  is_large = distance >= thresholds.min_distance
+  if min(totals.reference, totals.recent) < thresholds.min_items { return :too_few_items }
+  if is_large and p_value <= thresholds.max_p_value { return :drift }
+  if is_all_pooled { :too_sparse } else if is_large { :not_significant } else { :not_large }
+}
+
+// The shares that rose gained just what the others lost, so the gains alone are the distance.
+fn distance_between<C>(parts: [Part<C>], totals: Counts) -> Fraction {
+  proved require totals.reference > 0 and totals.recent > 0
+  proved require parts.sum(part => part.counts.recent) == totals.recent
+
+  claim never panics
+
+  var gained: i128 = 0
+  for at, part in parts {
+    invariant 0 <= gained <= parts[..at].sum(each => each.counts.recent) * totals.reference
+
+    gained += max(scaled_change(part.counts, totals), 0)
+  }
+
+  ratio(gained, i128(totals.reference) * totals.recent)
+}
+
+// The chi-square test sees a change that's spread thinly over many categories, which their own
+// tests would miss. It's only given the common ones, since it overrates a single item where none
+// was expected. Its p-value is doubled, since the groups' own tests get half of the false alarms.
+fn spread_p_value<C>(parts: [Part<C>], totals: Counts, min_expected: Positive) -> Fraction {
+  common = parts.map(part => part.counts).filter(counts => is_common(counts, totals, min_expected))
+  doubled = 2.0 * chi_square_test(common)
+  if doubled > 1.0 { 1.0 } else { doubled }
+}

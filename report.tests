@@ -1,0 +1,94 @@
+import ./helpers { mix_of }
+
+fn compared(
+  reference: [Int],
+  recent: [Int],
+  thresholds: Thresholds = Thresholds {},
+) -> Report<Int> {
+  compare(mix_of(reference), mix_of(recent), thresholds)
+}
+
+test "a large and significant change is drift" {
+  report = compared([5000, 3000, 2000], [300, 300, 400])
+  expect report.has_drifted() and report.distance == 0.2 and report.p_value < 1e-40
+}
+
+test "missing any one threshold is enough to hold back" {
+  expect compared([5000, 5000], [199, 0]).verdict == :too_few_items
+  expect compared([199, 0], [5000, 5000]).verdict == :too_few_items
+  expect compared([200, 0], [0, 200]).verdict == :drift
+
+  small = compared([500_000, 500_000], [590_000, 410_000])
+  expect small.verdict == :not_large and small.p_value == 0.0
+
+  unsure = compared([100, 100], [124, 76])
+  expect unsure.verdict == :not_significant and unsure.distance == 0.12
+}
+
+test "a threshold that's met exactly is met" {
+  report = compared([500, 500], [600, 400])
+  expect report.distance == 0.1 and report.has_drifted()
+  expect compared([500, 500], [600, 400], Thresholds { max_p_value: report.p_value }).has_drifted()
+}
+
+test "the p-value is twice the chi-square test's when no category stands out" {
+  expect compared([90, 60, 50], [30, 45, 25]).p_value.is_near(2.0 * 0.01799147682665848, 1e-12)
+}
+
+test "a change that's spread over many categories is drift" {
+  report = compared(List.filled(100, 1000), List.filled_by(100, i => if i < 50 { 16 } else { 4 }))
+  expect report.has_drifted() and report.distance == 0.3
+}
+
+test "mixes with nothing in common are as far apart as can be" {
+  count = each(200, 1 << 56)
+  report = compared([each(200, 1 << 56), 0], [0, count])
+  expect report.has_drifted() and report.distance == 1.0
+}
+
+test "one item of a new category isn't significant, whatever distance is asked for" {
+  report = compared([5000, 5000], [500, 499, 1], Thresholds { min_distance: 0.0 })
+  expect report.verdict == :not_significant
+}
+
+test "a long tail that collapses into one new category is drift" {
+  reference = [700_000, 0] + List.filled(3000, 100)
+  report = compared(reference, [700, 300])
+  expect report.has_drifted() and report.distance == 0.3
+}
+
+test "a flood of new categories that each appear once is drift" {
+  report = compared([1_000_000], [700] + List.filled(300, 1))
+  expect report.has_drifted() and report.distance == 0.3
+}
+
+test "when every category is rare, the report says that it can't tell" {
+  ones = List.filled(500, 1)
+  expect compared(ones, List.filled(500, 0) + ones).verdict == :too_sparse
+}
+
+test "an empty mix has too few items" {
+  (reference, recent) = each((0, 0), (0, 500), (500, 0))
+  report = compared([reference], [recent])
+  expect report.verdict == :too_few_items and report.distance == 0.0 and report.p_value == 1.0
+}
+
+// Eight of these still fit in a mix.
+type Count = Int where 0 <= it <= 1 << 53
+
+test "scores are defined, and are the same whichever mix is the reference" (
+  first: [Count; 8],
+  second: [Count; 8],
+  thresholds: Thresholds,
+) {
+  report = compared(first, second, thresholds)
+  expect report.distance.is_finite() and report.p_value.is_finite()
+
+  swapped = compared(second, first, thresholds)
+  expect swapped.distance == report.distance and swapped.p_value.is_near(report.p_value, 1e-9)
+}
+
+test "a mix never drifts from a multiple of itself" (counts: List<u16>, thresholds: Thresholds) {
+  report = compared(counts.map(n => Int(n) * 7), counts.map(n => Int(n)), thresholds)
+  expect not report.has_drifted() and report.distance == 0.0 and report.p_value == 1.0
+}
