@@ -4,7 +4,9 @@
 pub module
 
 import ./mix
+import ./movers
 import ./numbers
+import ./pooling
 import ./report
 import ./significance
 
@@ -18,6 +20,8 @@ pub type Level = report.Level
 
 pub type Report<C> = report.Report<C>
 pub type Verdict = report.Verdict
+pub type Mover<C> = movers.Mover<C>
+pub type Group<C> = pooling.Group<C>
 pub type Counts = significance.Counts
 
 // Compares two mixes that have already been counted.

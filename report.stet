@@ -1,6 +1,7 @@
 // Compares two mixes, and decides whether the difference is drift.
 
 import ./mix { Mix }
+import ./movers { Mover, is_ranked, rank, responsible }
 import ./numbers { Fraction, Positive, ratio }
 import ./pooling { Part, is_common, pool, side_by_side }
 import ./significance { Counts, chi_square_test, scaled_change }
@@ -36,6 +37,10 @@ pub data Report<C> {
   distance: Fraction,
   // The chance of a difference this striking if nothing had changed. It's 1 if either mix is empty.
   p_value: Fraction,
+  // Every group that was tested, biggest shift first. There are none if either mix is empty.
+  movers: List<Mover<C>> = [],
+  // The movers that account for the drift. There are some exactly when there's drift.
+  responsible: List<Mover<C>> = [],
 }
 
 pub fn Report.has_drifted(self) -> Bool { @verdict is :drift }
@@ -52,6 +57,13 @@ internal fn compare<C: Key + Copy + Owned>(
       and result.distance >= thresholds.min_distance
       and result.p_value <= thresholds.max_p_value)
 
+  claim result.has_drifted() == (result.responsible.size > 0)
+  claim is_ranked(result.movers)
+  claim if reference.total > 0 and recent.total > 0 {
+    result.movers.sum(mover => mover.counts.reference) == reference.total
+      and result.movers.sum(mover => mover.counts.recent) == recent.total
+  }
+
   totals = Counts { reference: reference.total, recent: recent.total }
   rows = side_by_side(reference, recent)
   if totals.reference == 0 or totals.recent == 0 {
@@ -60,11 +72,21 @@ internal fn compare<C: Key + Copy + Owned>(
 
   parts = pool(rows, totals, thresholds.min_expected, thresholds.max_p_value)
   distance = distance_between(parts, totals)
-  var p_value = spread_p_value(parts, totals, thresholds.min_expected)
+  spread = spread_p_value(parts, totals, thresholds.min_expected)
+  var p_value = spread
   for part in parts { p_value = min(p_value, part.p_value) }
   is_all_pooled = parts.all(part => part.group is :pooled)
   verdict = judge(totals, distance, p_value, is_all_pooled, thresholds)
-  Report { verdict, totals, distance, p_value }
+
+  var report = Report { verdict, totals, distance, p_value, movers: rank(parts, totals) }
+  if report.has_drifted() {
+    is_spread = spread <= thresholds.max_p_value
+    report.responsible = responsible(
+      report.movers, distance, is_spread, thresholds.min_distance, thresholds.max_p_value,
+    )
+  }
+
+  report
 }
 
 fn judge(

@@ -1,0 +1,64 @@
+// Ranks the groups by how far they moved, and picks out those that are responsible for a drift.
+
+import ./numbers { Fraction, ratio }
+import ./pooling { Group, Part }
+import ./significance { Counts, scaled_change }
+
+pub data Mover<C> {
+  group: Group<C>,
+  counts: Counts,
+  reference_share: Fraction,
+  recent_share: Fraction,
+  // How far its share moved, up or down.
+  shift: Fraction,
+  // The significance of this group's own change, allowing for how many groups were tested.
+  p_value: Fraction,
+}
+
+// Returns a mover for each part, biggest first. In a tie a rise goes before a fall, and otherwise
+// the parts keep their order.
+internal fn rank<C: Copy>(parts: [Part<C>], totals: Counts) -> List<Mover<C>> {
+  claim result.size == parts.size
+  claim result.sum(mover => mover.counts.reference) == parts.sum(part => part.counts.reference)
+  claim result.sum(mover => mover.counts.recent) == parts.sum(part => part.counts.recent)
+  claim is_ranked(result)
+
+  whole = i128(totals.reference) * totals.recent
+  var movers = parts.map(part => Mover {
+    group: part.group,
+    counts: part.counts,
+    reference_share: ratio(part.counts.reference, totals.reference),
+    recent_share: ratio(part.counts.recent, totals.recent),
+    shift: ratio(scaled_change(part.counts, totals).abs(), whole),
+    p_value: part.p_value,
+  })
+
+  movers.sort_by(mover => (-mover.shift, scaled_change(mover.counts, totals) < 0))
+  movers
+}
+
+internal spec fn is_ranked<C>(movers: [Mover<C>]) -> Bool {
+  every i in 1..movers.size { movers[i - 1].shift >= movers[i].shift }
+}
+
+// Returns the movers to name for a drift, which are those whose own change is both significant and
+// large: at least half of the biggest such change, or min_distance by itself.
+//
+// A change can also be spread so thinly that few of its movers are significant alone, or none. If
+// the chi-square test saw one (`is_spread`), and the significant movers add up to less than half of
+// the distance, then naming just them would mislead, so size alone decides.
+internal fn responsible<C: Copy>(
+  movers: [Mover<C>],
+  distance: Fraction,
+  is_spread: Bool,
+  min_distance: Fraction,
+  max_p_value: Fraction,
+) -> List<Mover<C>> {
+  claim result.is_empty() == movers.is_empty()
+
+  significant = movers.filter(mover => mover.p_value <= max_p_value)
+  is_unexplained = is_spread and significant.sum(mover => F64(mover.shift)) < distance / 2.0
+  suspects = if significant.is_empty() or is_unexplained { movers } else { significant[..] }
+  biggest = suspects.first() else return []
+  suspects.filter(mover => mover.shift >= min_distance or 2.0 * mover.shift >= biggest.shift)
+}

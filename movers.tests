@@ -1,0 +1,59 @@
+import ./helpers { mix_of }
+import ./report { Thresholds, compare }
+
+fn blamed(reference: [Int], recent: [Int]) -> List<Group<Int>> {
+  compare(mix_of(reference), mix_of(recent), Thresholds {}).responsible.map(mover => mover.group)
+}
+
+test "movers are ranked by their shift, with a rise before an equal fall" {
+  report =
+    compare(mix_of([4000, 3000, 2000, 990, 10]), mix_of([200, 250, 400, 148, 2]), Thresholds {})
+  expect report.movers.map(mover => (mover.group, F64(mover.shift))) == [
+    (:category(2), 0.2),
+    (:category(0), 0.2),
+    (:category(1), 0.05),
+    (:category(3), 0.049),
+    (:pooled, 0.001),
+  ]
+
+  top = report.movers[0]
+  expect top.counts == Counts { reference: 2000, recent: 400 }
+  expect top.reference_share == 0.2 and top.recent_share == 0.4 and top.p_value < 1e-20
+}
+
+test "a category that's renamed is named under both names" {
+  expect blamed([5000, 3800, 1200, 0], [505, 375, 0, 120]) == [:category(3), :category(2)]
+}
+
+test "a newcomer is named, and not the categories that it diluted" {
+  expect blamed([2500, 2500, 2500, 2500, 0], [200, 200, 200, 200, 200]) == [:category(4)]
+}
+
+test "a bigger shift that could be chance isn't named" {
+  expect blamed([5000, 5000, 0], [74, 104, 22]) == [:category(2)]
+}
+
+test "a second change that's large by itself is named beside a much larger one" {
+  expect blamed([5000, 1500, 3500, 0, 0], [0, 0, 350, 500, 150])
+    == [:category(3), :category(0), :category(4), :category(1)]
+}
+
+test "a small change beside a large one isn't named, however significant" {
+  expect blamed([50_000, 50_000, 0], [70_000, 29_000, 1000]) == [:category(1), :category(0)]
+}
+
+test "the pool is named for a flood of categories that each appear once" {
+  expect blamed(List.filled(4, 10_000), List.filled(4, 175) + List.filled(300, 1)) == [:pooled]
+}
+
+test "a change that's spread thinly names its biggest movers, and not a stray newcomer" {
+  recent = List.filled(30, 17) + List.filled(30, 3) + List.filled(40, 10) + [each(0, 3)]
+  named = blamed(List.filled(100, 10_000), recent)
+  expect named.size == 60 and range_of(60).all(category => named.has(:category(category)))
+}
+
+fn range_of(size: Size) -> List<Int> { List.filled_by(size, i => i) }
+
+test "nobody is named without drift" {
+  expect blamed([50_000, 50_000], [55_000, 45_000]).is_empty()
+}
