@@ -9,6 +9,7 @@ import ./numbers
 import ./pooling
 import ./report
 import ./significance
+import ./turnover
 
 pub type Mix<C: Key + Copy + Owned> = mix.Mix<C>
 pub type CountError = mix.CountError
@@ -22,6 +23,7 @@ pub type Report<C> = report.Report<C>
 pub type Verdict = report.Verdict
 pub type Mover<C> = movers.Mover<C>
 pub type Group<C> = pooling.Group<C>
+pub type Tally<C> = turnover.Tally<C>
 pub type Counts = significance.Counts
 
 // Compares two mixes that have already been counted.

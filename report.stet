@@ -5,6 +5,7 @@ import ./movers { Mover, is_ranked, rank, responsible }
 import ./numbers { Fraction, Positive, ratio }
 import ./pooling { Part, is_common, pool, side_by_side }
 import ./significance { Counts, chi_square_test, scaled_change }
+import ./turnover { Tally, lists_only_in, only_in }
 
 // 0 would be met only by underflow, and 1 even by two identical mixes.
 pub type Level = F64 where 0.0 < it < 1.0
@@ -41,6 +42,10 @@ pub data Report<C> {
   movers: List<Mover<C>> = [],
   // The movers that account for the drift. There are some exactly when there's drift.
   responsible: List<Mover<C>> = [],
+  // The recent categories that the reference lacks, pooled or not, most frequent first.
+  newcomers: List<Tally<C>>,
+  // The reference's categories that have no recent items, with their counts in the reference.
+  disappearances: List<Tally<C>>,
 }
 
 pub fn Report.has_drifted(self) -> Bool { @verdict is :drift }
@@ -58,6 +63,8 @@ internal fn compare<C: Key + Copy + Owned>(
       and result.p_value <= thresholds.max_p_value)
 
   claim result.has_drifted() == (result.responsible.size > 0)
+  claim lists_only_in(result.newcomers, recent, reference)
+  claim lists_only_in(result.disappearances, reference, recent)
   claim is_ranked(result.movers)
   claim if reference.total > 0 and recent.total > 0 {
     result.movers.sum(mover => mover.counts.reference) == reference.total
@@ -65,24 +72,31 @@ internal fn compare<C: Key + Copy + Owned>(
   }
 
   totals = Counts { reference: reference.total, recent: recent.total }
-  rows = side_by_side(reference, recent)
-  if totals.reference == 0 or totals.recent == 0 {
-    return Report { verdict: :too_few_items, totals, distance: 0.0, p_value: 1.0 }
+  var report = Report {
+    verdict: :too_few_items,
+    totals,
+    distance: 0.0,
+    p_value: 1.0,
+    newcomers: only_in(recent, reference),
+    disappearances: only_in(reference, recent),
   }
 
-  parts = pool(rows, totals, thresholds.min_expected, thresholds.max_p_value)
-  distance = distance_between(parts, totals)
-  spread = spread_p_value(parts, totals, thresholds.min_expected)
-  var p_value = spread
-  for part in parts { p_value = min(p_value, part.p_value) }
-  is_all_pooled = parts.all(part => part.group is :pooled)
-  verdict = judge(totals, distance, p_value, is_all_pooled, thresholds)
+  if totals.reference == 0 or totals.recent == 0 { return report }
 
-  var report = Report { verdict, totals, distance, p_value, movers: rank(parts, totals) }
+  rows = side_by_side(reference, recent)
+  parts = pool(rows, totals, thresholds.min_expected, thresholds.max_p_value)
+  spread = spread_p_value(parts, totals, thresholds.min_expected)
+  report.distance = distance_between(parts, totals)
+  report.p_value = spread
+  for part in parts { report.p_value = min(report.p_value, part.p_value) }
+  report.movers = rank(parts, totals)
+
+  is_all_pooled = parts.all(part => part.group is :pooled)
+  report.verdict = judge(totals, report.distance, report.p_value, is_all_pooled, thresholds)
   if report.has_drifted() {
     is_spread = spread <= thresholds.max_p_value
     report.responsible = responsible(
-      report.movers, distance, is_spread, thresholds.min_distance, thresholds.max_p_value,
+      report.movers, report.distance, is_spread, thresholds.min_distance, thresholds.max_p_value,
     )
   }
 

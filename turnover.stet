@@ -1,0 +1,30 @@
+// Finds the categories that are in one mix and not the other.
+
+import ./mix { Mix }
+
+pub data Tally<C> { category: C, count: Int }
+
+// Returns the categories of `mix` that `other` lacks, with their counts, most frequent first. Ties
+// keep the order that they first appeared in.
+internal fn only_in<C: Key + Copy + Owned>(mix: Mix<C>, other: Mix<C>) -> List<Tally<C>> {
+  claim lists_only_in(result, mix, other)
+
+  var tallies = List<Tally<C>>()
+  for category, count in mix.counts {
+    if not other.counts.has(category) { tallies.push(Tally { category, count }) }
+  }
+
+  tallies.sort_by_int(tally => -tally.count)
+  tallies
+}
+
+internal spec fn lists_only_in<C: Key + Copy + Owned>(
+  tallies: [Tally<C>],
+  mix: Mix<C>,
+  other: Mix<C>,
+) -> Bool {
+  (every tally in tallies { tally.count == mix.count_of(tally.category) }) and every category: C {
+    tallies.count(tally => tally.category == category)
+      == if mix.count_of(category) > 0 and other.count_of(category) == 0 { 1 } else { 0 }
+  }
+}
