@@ -10,10 +10,12 @@ import ./pooling
 import ./report
 import ./significance
 import ./turnover
+import ./window { Window }
 
 pub type Mix<C: Key + Copy + Owned> = mix.Mix<C>
 pub type CountError = mix.CountError
 
+pub type Span = window.Span
 pub type Thresholds = report.Thresholds
 pub type Positive = numbers.Positive
 pub type Fraction = numbers.Fraction
@@ -26,11 +28,84 @@ pub type Group<C> = pooling.Group<C>
 pub type Tally<C> = turnover.Tally<C>
 pub type Counts = significance.Counts
 
+// Watches a stream of categories. C can be any type that can be the key of a Map.
+pub type Monitor<C: Key + Copy + Owned> {
+  pub readonly reference: Mix<C>,
+  pub readonly thresholds: Thresholds,
+  window: Window<C>,
+}
+
+// Either of these would make a monitor that stays quiet whatever happens.
+pub type SetupError = reference_too_small | span_too_small
+
+pub SetupError is Shown {
+  fn text(self) -> Text {
+    match self {
+      :reference_too_small => "the reference has fewer items than min_items"
+      :span_too_small => "blocks * block_size is less than min_items"
+    }
+  }
+}
+
+// The reference is the mix of a period that you trust.
+pub fn Monitor.new(
+  take reference: Mix<C>,
+  span: Span = Span {},
+  thresholds: Thresholds = Thresholds {},
+) -> Monitor<C> fails SetupError {
+  claim if succeeds {
+    identical(result.reference, old reference)
+      and identical(result.thresholds, thresholds)
+      and identical(result.window, Window<C>.new(span))
+  }
+
+  if reference.total < thresholds.min_items { fail :reference_too_small }
+  if span.block_size is some(size) and i128(span.blocks) * size < thresholds.min_items {
+    fail :span_too_small
+  }
+
+  Monitor { reference, thresholds, window: Window<C>.new(span) }
+}
+
+// Counts one item. If the newest block is full, it rotates first.
+pub fn Monitor.add(edit self, category: C) {
+  claim @window.has_added(old @window, category)
+  claim identical(self, Monitor { ..old self, window: @window })
+
+  @window.add(category)
+}
+
+// Starts a new block now, and forgets the oldest if there would be too many. Call this on a timer
+// to watch a length of time. It rotates even if no item has arrived since the last call.
+pub fn Monitor.rotate(edit self) {
+  claim @window.has_rotated(old @window)
+  claim identical(self, Monitor { ..old self, window: @window })
+
+  @window.rotate()
+}
+
+// The mix of the items in the live blocks. It can serve as the reference of a new monitor.
+pub fn Monitor.recent(self) -> Mix<C> {
+  claim @window.adds_up_to(result)
+
+  @window.recent()
+}
+
+// Compares the recent mix with the reference. It visits every category of every live block, so call
+// it once in a while and not for each item.
+pub fn Monitor.report(self) -> Report<C> {
+  claim identical(result, report.compare(@reference, @recent(), @thresholds))
+
+  compare(@reference, @recent(), @thresholds)
+}
+
 // Compares two mixes that have already been counted.
 pub fn compare<C: Key + Copy + Owned>(
   reference: Mix<C>,
   recent: Mix<C>,
   thresholds: Thresholds = Thresholds {},
 ) -> Report<C> {
+  claim identical(result, report.compare(reference, recent, thresholds))
+
   report.compare(reference, recent, thresholds)
 }
