@@ -1,9 +1,11 @@
 // Compares two mixes, and decides whether the difference is drift.
 
+part summary
+
 import ./mix { Mix }
 import ./movers { Mover, is_ranked, rank, responsible }
 import ./numbers { Fraction, Positive, ratio }
-import ./pooling { Part, is_common, pool, side_by_side }
+import ./pooling { Group, Part, is_common, pool, side_by_side }
 import ./significance { Counts, chi_square_test, scaled_change }
 import ./turnover { Tally, lists_only_in, only_in }
 

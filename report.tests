@@ -92,3 +92,22 @@ test "a mix never drifts from a multiple of itself" (counts: List<u16>, threshol
   report = compared(counts.map(n => Int(n) * 7), counts.map(n => Int(n)), thresholds)
   expect not report.has_drifted() and report.distance == 0.0 and report.p_value == 1.0
 }
+
+test "a summary says how much it left out" {
+  expect compared([9000, 997, 1, 1, 1], [700, 100, 0, 0, 0, 199, 1]).summary(2) == """
+    Drift: distance 20.0%, p < 0.0001
+      items: 1,000 recent, 10,000 in the reference
+      responsible: 0, 5
+      movers: 0 90.0% -> 70.0%, 5 0.0% -> 19.9% and 2 more
+      new: 5 (199), 6 (1)
+      gone: 2 (1), 3 (1) and 1 more
+    """
+}
+
+test "a summary has no line for an empty list" {
+  expect compared([1], [1]).summary() == """
+    Can't tell (too few items): distance 0.0%, p = 1.0000
+      items: 1 recent, 1 in the reference
+      movers: (rare categories) 100.0% -> 100.0%
+    """
+}

@@ -1,0 +1,54 @@
+// Writes a report for a person to read.
+
+part of report
+
+// Returns a few lines of text. Each list is cut to `max_listed` entries, and says how many it left
+// out.
+pub fn Report.summary<C: Shown>(self, max_listed: Positive = 5) -> Text {
+  lines = [
+    "{headline(@verdict)}: distance {percent(@distance)}, {p_text(@p_value)}",
+    "  items: {@totals.recent.with_commas()} recent, {@totals.reference.with_commas()} in the reference",
+    list_line("responsible", @responsible, max_listed, mover => group_text(mover.group)),
+    list_line("movers", @movers, max_listed, mover => mover_text(mover)),
+    list_line("new", @newcomers, max_listed, tally => tally_text(tally)),
+    list_line("gone", @disappearances, max_listed, tally => tally_text(tally)),
+  ]
+
+  lines.filter(line => not line.is_empty()).join("\n")
+}
+
+table headline(verdict: Verdict) -> Str {
+  :too_few_items   => "Can't tell (too few items)"
+  :too_sparse      => "Can't tell (every category is too rare)"
+  :not_large       => "No drift (not large)"
+  :not_significant => "No drift (not significant)"
+  :drift           => "Drift"
+}
+
+fn list_line<T>(label: Str, items: [T], max_listed: Positive, text_of: fn(T) -> Text) -> Text {
+  if items.is_empty() { return "" }
+  listed = items.first_items(max_listed).map(item => text_of(item)).join(", ")
+  left_out = items.size - max_listed
+  "  {label}: {listed}" + if left_out > 0 { " and {left_out.with_commas()} more" } else { "" }
+}
+
+fn mover_text<C: Shown>(mover: Mover<C>) -> Text {
+  "{group_text(mover.group)} {percent(mover.reference_share)} -> {percent(mover.recent_share)}"
+}
+
+fn group_text<C: Shown>(group: Group<C>) -> Text {
+  match group {
+    :category(category) => "{category}"
+    :pooled => "(rare categories)"
+  }
+}
+
+fn tally_text<C: Shown>(tally: Tally<C>) -> Text {
+  "{tally.category} ({tally.count.with_commas()})"
+}
+
+fn percent(fraction: Fraction) -> Text { "{(fraction * 100.0).to_fixed(1)}%" }
+
+fn p_text(p_value: Fraction) -> Text {
+  if p_value < 0.0001 { "p < 0.0001" } else { "p = {p_value.to_fixed(4)}" }
+}
