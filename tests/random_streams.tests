@@ -1,0 +1,60 @@
+// Draws seeded random samples, to check how often the package is wrong about them.
+
+import drift { Mix, Report, Thresholds, compare }
+import random { Rng }
+
+fn sample(edit rng: Rng, weights: [F64], size: Size) -> Mix<Int> {
+  var bounds = List<F64>(), total = 0.0
+  for weight in weights {
+    total += weight
+    bounds.push(total)
+  }
+
+  var mix = Mix<Int>.new()
+  for _ in 0..size {
+    point = rng.float() * total
+    mix.add(bounds.partition_point(bound => bound < point))
+  }
+
+  mix
+}
+
+fn even(categories: Size) -> List<F64> { List.filled(categories, 1.0) }
+fn long_tail(categories: Size) -> List<F64> { List.filled_by(categories, i => 1.0 / F64(i + 1)) }
+
+// The shapes include those that strain the chi-square test: many categories that are close to being
+// pooled, and samples of very different sizes.
+test "an unchanged stream is significant no more often than max_p_value allows" {
+  set_time_limit(120s)
+  (weights, reference_size, recent_size) = each(
+    (even(2), 200, 200),
+    (even(40), 200, 200),
+    (even(40), 4000, 200),
+    (even(40), 200, 4000),
+    (even(400), 4000, 200),
+    (long_tail(500), 4000, 300),
+    ([0.995, 0.004, 0.001], 4000, 200),
+  )
+
+  thresholds = Thresholds { min_distance: 0.0, max_p_value: 0.02 }
+  var rng = random.new(1), false_alarms = 0
+  for _ in 0..1000 {
+    reference = sample(edit rng, weights, reference_size)
+    recent = sample(edit rng, weights, recent_size)
+    if compare(reference, recent, thresholds).has_drifted() { false_alarms += 1 }
+  }
+
+  expect false_alarms <= 20
+}
+
+test "a category that takes a fifth of a long-tailed stream is always caught, and named" {
+  var rng = random.new(2), changed = long_tail(500) + [0.0]
+  culprit = each(3, 499, 500)  // These are common, rare and new.
+  changed[culprit] += changed.sum() / 4.0
+
+  reference = sample(edit rng, long_tail(500), 50_000)
+  for _ in 0..100 {
+    report = compare(reference, sample(edit rng, changed, 500))
+    expect report.has_drifted() and report.responsible[0].group == :category(culprit)
+  }
+}
