@@ -17,22 +17,29 @@ internal fn scaled_change(part: Counts, totals: Counts) -> i128 {
   i128(part.recent) * totals.reference - i128(part.reference) * totals.recent
 }
 
-// The p-value of Pearson's chi-square test that two samples are split among the parts in the same
-// way. It's only accurate if each part is expected to have several items in each sample.
+// The p-value of a chi-square test that two samples are split among the parts in the same way. It's
+// only accurate if each part is expected to have several items in each sample. Even then, Pearson's
+// statistic overrates a small part that has too many, and the G statistic one that has too few, so
+// this takes the smaller of the two.
 internal fn chi_square_test(parts: [Counts]) -> Fraction {
   require parts.all(part => part.both() > 0)
 
   totals = total_of(parts)
   if parts.size < 2 or totals.reference == 0 or totals.recent == 0 { return 1.0 }
 
-  // With two samples, the usual sum of (observed - expected)^2 / expected comes to this. It divides
-  // by a part's count in both samples together, which isn't 0 even for a new category.
-  var sum = 0.0
-  for part in parts {
-    sum += F64(scaled_change(part, totals)).powi(2) / F64(part.both())
-  }
+  statistic = min(
+    parts.sum(part => pearson_term(part, totals)),
+    2.0 * parts.sum(part => log_likelihood_ratio(part, totals)),
+  )
 
-  chi_square_tail(sum / (F64(totals.reference) * F64(totals.recent)), parts.size - 1)
+  chi_square_tail(statistic, parts.size - 1)
+}
+
+// With two samples, the usual (observed - expected)^2 / expected adds up to this. It divides by the
+// part's count in both samples together, which isn't 0 even for a new category.
+fn pearson_term(part: Counts, totals: Counts) -> F64 {
+  F64(scaled_change(part, totals)).powi(2)
+    / (F64(part.both()) * F64(totals.reference) * F64(totals.recent))
 }
 
 // The chance that a chi-square variable is at least `statistic`. For whole degrees of freedom
@@ -60,11 +67,18 @@ fn chi_square_tail(statistic: F64, degrees_of_freedom: Int) -> Fraction {
 internal fn split_chance(part: Counts, totals: Counts) -> F64 {
   require totals.reference > 0 and totals.recent > 0
 
+  (-log_likelihood_ratio(part, totals)).exp()
+}
+
+// How much better the part's own split explains its counts than the split of the totals does.
+fn log_likelihood_ratio(part: Counts, totals: Counts) -> F64 {
   fraction = F64(part.both()) / F64(totals.both())
   excess = F64(scaled_change(part, totals)) / F64(totals.both())
   recent = surprise(part.recent, fraction * F64(totals.recent), excess)
   reference = surprise(part.reference, fraction * F64(totals.reference), -excess)
-  (-(recent + reference)).exp()
+
+  // The two nearly cancel when the splits agree, and rounding can leave them just below 0.
+  max(recent + reference, 0.0)
 }
 
 // Returns count * ln(count / expected). `excess` is count - expected, worked out from integers,

@@ -22,9 +22,13 @@ test "chi-square tails match an independent library" {
   expect is_close(chi_square_tail(statistic, degrees_of_freedom), tail)
 }
 
-test "the chi-square test matches the textbook formula" {
+test "the chi-square test matches the textbook formulas, and takes the more cautious" {
+  // Pearson's statistic is 8.04, and G is 8.06.
   parts = [counts(90, 30), counts(60, 45), counts(50, 25)]
   expect is_close(chi_square_test(parts), 0.01799147682665848)
+
+  // Pearson's statistic is 16.67, and G is 15.56.
+  expect is_close(chi_square_test([counts(10, 20), counts(190, 80)]), 7.979250860859506e-5)
 }
 
 test "a table with nothing to compare isn't significant" {

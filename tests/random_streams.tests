@@ -58,3 +58,25 @@ test "a category that takes a fifth of a long-tailed stream is always caught, an
     expect report.has_drifted() and report.responsible[0].group == :category(culprit)
   }
 }
+
+// Sampling can't measure so small a rate, so this adds up the binomial chance of each count that
+// raises an alarm. The reference is large enough to stand for the true mix.
+test "a strict max_p_value is kept to for a category that's only just common" {
+  max_p_value = each(1e-2, 1e-3, 1e-6, 1e-9)
+  per_thousand = each(6, 8, 20, 100)
+  thresholds = Thresholds { min_distance: 0.0, max_p_value }
+  reference = split(per_thousand * 1_000_000, 1_000_000_000)
+
+  share = F64(per_thousand) / 1000.0
+  var chance = (1.0 - share).powi(1000), alarm_chance = 0.0
+  for count in 0..=1000 {
+    if compare(reference, split(count, 1000), thresholds).has_drifted() { alarm_chance += chance }
+    chance *= F64(1000 - count) / F64(count + 1) * share / (1.0 - share)
+  }
+
+  expect alarm_chance <= max_p_value
+}
+
+fn split(count: Int, total: Int) -> Mix<Int> {
+  Mix.of_counts(Map.of_pairs([(0, count), (1, total - count)]))
+}
