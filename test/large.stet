@@ -1,0 +1,54 @@
+// Runs the package at the size of a busy pipeline, through the interface that its users see.
+
+import drift { Mix, Monitor, Span, compare }
+
+fn check(is_right: Bool, what: Str, started: MonotonicTime) {
+  if not is_right { panic("wrong answer for {what}") }
+  Console.print("{what}: {(Clock.monotonic() - started).ms()} ms")
+}
+
+fn long_stream() {
+  line = "US,DE,FR,JP,US,BR,US,DE,IN,US"
+  started = Clock.monotonic()
+  var reference = Mix<Text>.new()
+  for country in line.split(',') { reference.add(country, 1000) }
+  var monitor = Monitor.new(reference)
+  for _ in 0..2_000_000 {
+    for country in line.split(',') { monitor.add(country) }
+  }
+
+  report = monitor.report()
+  check(report.totals.recent == 10_000 and report.distance == 0.0, "20 million items", started)
+}
+
+fn many_categories() {
+  var reference = Mix<Int>.new(), recent = Mix<Int>.new()
+  for category in 0..1_000_000 {
+    reference.add(category, 100)
+    recent.add(category + 200_000, 100)
+  }
+
+  started = Clock.monotonic()
+  report = compare(reference, recent)
+  is_right = report.has_drifted()
+    and report.distance == 0.2
+    and report.responsible.size == 400_000
+    and report.newcomers.size == 200_000
+    and report.disappearances.size == 200_000
+  check(is_right, "a report on 1.2 million categories", started)
+}
+
+fn many_blocks() {
+  started = Clock.monotonic()
+  var monitor = Monitor.new(Mix.of(List.filled(1000, 0)), Span { blocks: 100_000, block_size: 10 })
+  for id in 1..=3_000_000 { monitor.add(id) }
+  report = monitor.report()
+  is_right = report.newcomers.size == 1_000_000 and report.distance == 1.0 and report.has_drifted()
+  check(is_right, "3 million unique items through 100,000 blocks", started)
+}
+
+fn main() {
+  long_stream()
+  many_categories()
+  many_blocks()
+}
