@@ -16,3 +16,17 @@
 5. When I'm told of drift, I'm told who is responsible, and the biggest movers come first.
 6. Every newcomer and every disappearance is listed, and nothing else is called one.
 7. A stream that hasn't changed is called significant no more often than I allowed.
+
+## Other rules
+- A threshold that's met exactly is met. Distances, shares and shifts are rounded down to 15 decimal
+  places, so that this holds for counts of any size.
+- If either mix is empty, the distance is 0, the p-value is 1 and there are no movers.
+- A change that's neither large nor significant has the verdict `:not_large`.
+- Among movers with equal shifts, a rise comes before a fall. Other ties, in any list, keep the order
+  that the categories first appeared in, with the reference's first and the pool last.
+- A full block rotates when the next item arrives, so a warm window that's only rotated by count
+  holds more than `(blocks - 1) * block_size` items, and at most `blocks * block_size`.
+- `rotate` starts a new block even if the current one is empty.
+- Adding a count of 0 doesn't make a category known.
+- A setting outside its range is the caller's mistake, and panics. `Positive.of`, `Fraction.of` and
+  `Level.of` check a number that comes from outside.
