@@ -111,3 +111,20 @@ test "a summary has no line for an empty list" {
       movers: (rare categories) 100.0% -> 100.0%
     """
 }
+
+test "each verdict has its own headline" {
+  (reference, recent, first_line) = each(
+    ([199, 0], [0, 199], "Can't tell (too few items): distance 100.0%, p < 0.0001"),
+    ([500, 500], [500, 500], "No drift (not large): distance 0.0%, p = 1.0000"),
+    ([100, 100], [124, 76], "No drift (not significant): distance 12.0%, p = 0.0313"),
+    ([500, 500], [600, 400], "Drift: distance 10.0%, p < 0.0001"),
+  )
+
+  expect compared(reference, recent).summary().lines()[0] == first_line
+}
+
+test "a summary doesn't say that all is well when every category is rare" {
+  ones = List.filled(500, 1)
+  expect compared(ones, List.filled(500, 0) + ones).summary().lines()[0]
+    == "Can't tell (every category is too rare): distance 0.0%, p = 1.0000"
+}

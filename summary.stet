@@ -25,6 +25,13 @@ table headline(verdict: Verdict) -> Str {
   :drift           => "Drift"
 }
 
+// Someone who reads only the first words isn't misled.
+claim every verdict: Verdict {
+  headline(verdict).starts_with("Drift") == (verdict is :drift)
+    and headline(verdict).starts_with("No drift") == (verdict is :not_large | :not_significant)
+    and headline(verdict).starts_with("Can't tell") == (verdict is :too_few_items | :too_sparse)
+}
+
 fn list_line<T>(label: Str, items: [T], max_listed: Positive, text_of: fn(T) -> Text) -> Text {
   if items.is_empty() { return "" }
   listed = items.first_items(max_listed).map(item => text_of(item)).join(", ")
