@@ -1,8 +1,12 @@
 import ./helpers { mix_of }
 import ./report { Thresholds, compare }
 
-fn blamed(reference: [Int], recent: [Int]) -> List<Group<Int>> {
-  compare(mix_of(reference), mix_of(recent), Thresholds {}).responsible.map(mover => mover.group)
+fn blamed(
+  reference: [Int],
+  recent: [Int],
+  thresholds: Thresholds = Thresholds {},
+) -> List<Group<Int>> {
+  compare(mix_of(reference), mix_of(recent), thresholds).responsible.map(mover => mover.group)
 }
 
 test "movers are ranked by their shift, with a rise before an equal fall" {
@@ -56,4 +60,32 @@ fn range_of(size: Size) -> List<Int> { List.filled_by(size, i => i) }
 
 test "nobody is named without drift" {
   expect blamed([50_000, 50_000], [55_000, 45_000]).is_empty()
+}
+
+test "the caller's min_distance decides which second change is large by itself" {
+  reference = [5000, 1500, 3500, 0, 0]
+  recent = [0, 0, 350, 500, 150]
+  expect blamed(reference, recent, Thresholds { min_distance: 0.15 }).size == 4
+  expect blamed(reference, recent, Thresholds { min_distance: 0.16 })
+    == [:category(3), :category(0)]
+}
+
+test "the caller's max_p_value decides which movers could be chance" {
+  expect blamed([5000, 5000, 0], [74, 104, 22], Thresholds { max_p_value: 0.5 })
+    == [:category(0), :category(2)]
+}
+
+// The newcomer is a sixth of the distance, but the chi-square test puts the rest down to chance.
+test "noise in the other categories doesn't share the blame with a significant one" {
+  recent = List.filled(10, 25) + List.filled(10, 14) + [10]
+  expect blamed(List.filled(20, 10_000), recent) == [:category(20)]
+}
+
+// The chi-square test sees the change in the first 100, though none is significant by itself. Each
+// newcomer is, and it takes 17 of them to make half of the distance.
+test "the significant movers take all the blame once they're half of a spread change" {
+  reference = List.filled(100, 10_000)
+  spread = List.filled(50, 14) + List.filled(50, 6)
+  expect blamed(reference, spread + List.filled(16, 8)).size == 16 + 50
+  expect blamed(reference, spread + List.filled(17, 8)).size == 17
 }

@@ -128,3 +128,35 @@ test "a summary doesn't say that all is well when every category is rare" {
   expect compared(ones, List.filled(500, 0) + ones).summary().lines()[0]
     == "Can't tell (every category is too rare): distance 0.0%, p = 1.0000"
 }
+
+fn groups_of(report: Report<Int>) -> List<Group<Int>> { report.movers.map(mover => mover.group) }
+
+test "the caller's min_expected decides what's pooled" {
+  expect groups_of(compared([170, 16, 14], [170, 14, 16], Thresholds { min_expected: 15 }))
+    == [:category(2), :category(1), :category(0)]
+  expect groups_of(compared([170, 16, 14], [170, 14, 16], Thresholds { min_expected: 16 }))
+    == [:category(0), :pooled]
+  expect groups_of(compared([199, 1], [199, 1], Thresholds { min_expected: 1 }))
+    == [:category(0), :category(1)]
+}
+
+// The pool is expected to have 25 items, so the table is just the first two categories.
+test "the caller's min_expected decides what the chi-square test is given" {
+  report = compared([90, 60, 50], [30, 45, 25], Thresholds { min_expected: 26 })
+  expect report.p_value.is_near(2.0 * 0.004586392080253491, 1e-12)
+}
+
+// All three items fall in the recent tenth with a chance of 0.001. Two categories and the pool make
+// three tests, each has two directions, and together they get half of max_p_value.
+test "the caller's max_p_value decides whether a rare category leaves the pool" {
+  (max_p_value, group) = each((0.0121, Group<Int>.category(1)), (0.0119, Group<Int>.pooled))
+  top = compared([900, 0], [97, 3], Thresholds { max_p_value }).movers[0]
+  expect top.group == group and top.p_value.is_near(0.001 * 3.0 * 2.0 * 2.0, 1e-12)
+}
+
+// The chi-square test would give this a p-value of 0.004, and call it drift.
+test "a stray item is judged by its own test, and not by the chi-square test" {
+  report = compared([50_000, 50_000, 0], [100, 99, 1], Thresholds { min_distance: 0.0 })
+  expect report.verdict == :not_significant
+  expect report.p_value.is_near(200.0 / 100_200.0 * 4.0 * 2.0 * 2.0, 1e-12)
+}
