@@ -29,7 +29,7 @@ internal fn rank<C: Copy>(parts: [Part<C>], totals: Counts) -> List<Mover<C>> {
     counts: part.counts,
     reference_share: ratio(part.counts.reference, totals.reference),
     recent_share: ratio(part.counts.recent, totals.recent),
-    shift: ratio(scaled_change(part.counts, totals).abs(), whole),
+    shift: ratio(scaled_shift(part.counts, totals), whole),
     p_value: part.p_value,
   })
 
@@ -49,16 +49,25 @@ internal spec fn is_ranked<C>(movers: [Mover<C>]) -> Bool {
 // the distance, then naming just them would mislead, so size alone decides.
 internal fn responsible<C: Copy>(
   movers: [Mover<C>],
-  distance: Fraction,
+  totals: Counts,
   is_spread: Bool,
   min_distance: Fraction,
   max_p_value: Fraction,
 ) -> List<Mover<C>> {
   claim result.is_empty() == movers.is_empty()
 
+  // The shifts add up to twice the distance.
   significant = movers.filter(mover => mover.p_value <= max_p_value)
-  is_unexplained = is_spread and significant.sum(mover => F64(mover.shift)) < distance / 2.0
+  is_unexplained = is_spread
+    and 4 * significant.sum(mover => scaled_shift(mover.counts, totals))
+      < movers.sum(mover => scaled_shift(mover.counts, totals))
   suspects = if significant.is_empty() or is_unexplained { movers } else { significant[..] }
-  biggest = suspects.first() else return []
-  suspects.filter(mover => mover.shift >= min_distance or 2.0 * mover.shift >= biggest.shift)
+  biggest = scaled_shift((suspects.first() else return []).counts, totals)
+  suspects.filter(mover => {
+    mover.shift >= min_distance or 2 * scaled_shift(mover.counts, totals) >= biggest
+  })
 }
+
+// A shift multiplied by both totals. Shifts are compared with each other in this form, since twice
+// a rounded sixth is less than a rounded third.
+fn scaled_shift(counts: Counts, totals: Counts) -> i128 { scaled_change(counts, totals).abs() }

@@ -89,3 +89,14 @@ test "the significant movers take all the blame once they're half of a spread ch
   expect blamed(reference, spread + List.filled(16, 8)).size == 16 + 50
   expect blamed(reference, spread + List.filled(17, 8)).size == 17
 }
+
+test "a mover that shifted exactly half as far as the biggest is named" {
+  expect blamed([2000, 2000, 2000, 0], [100, 100, 200, 200], Thresholds { min_distance: 0.2 })
+    == [:category(3), :category(0), :category(1)]
+}
+
+// The newcomers are a sixth of the recent items, and the distance is a third.
+test "significant movers that are exactly half of a spread change take all the blame" {
+  recent = List.filled(50, 16) + List.filled(50, 4) + List.filled(20, 10)
+  expect blamed(List.filled(100, 10_000), recent).size == 20
+}

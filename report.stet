@@ -97,9 +97,8 @@ internal fn compare<C: Key + Copy + Owned>(
   report.verdict = judge(totals, report.distance, report.p_value, is_all_pooled, thresholds)
   if report.has_drifted() {
     is_spread = spread <= thresholds.max_p_value
-    report.responsible = responsible(
-      report.movers, report.distance, is_spread, thresholds.min_distance, thresholds.max_p_value,
-    )
+    report.responsible =
+      responsible(report.movers, totals, is_spread, thresholds.min_distance, thresholds.max_p_value)
   }
 
   report

@@ -1,0 +1,182 @@
+// Works out a whole report slowly, from README.md and the textbook formulas, and compares it with
+// the package's under many thresholds. It must share no code with the package.
+
+import drift { Group, Mix, Report, Thresholds, Verdict, compare }
+import random { Rng }
+
+// A group's items in the reference and in the recent mix.
+data Row { group: Group<Int>, before: Int, after: Int }
+
+data Study { before: List<Int>, after: List<Int>, thresholds: Thresholds }
+
+// In the order that they first appeared, with the reference's first.
+fn Study.categories(self) -> List<Row> {
+  rows = List.filled_by(@before.size, i => Row {
+    group: :category(i),
+    before: @before[i],
+    after: @after[i],
+  })
+
+  rows.filter(row => row.before > 0) + rows.filter(row => row.before == 0 and row.after > 0)
+}
+
+// Shifts are kept as multiples of 1 / whole, so that ties are exact.
+fn Study.whole(self) -> Int { @before.sum() * @after.sum() }
+fn Study.rise(self, row: Row) -> Int { row.after * @before.sum() - row.before * @after.sum() }
+fn Study.moved(self, rows: [Row]) -> Int { rows.sum(row => @rise(row).abs()) }
+
+fn Study.expects(self, row: Row, items: Int) -> Bool {
+  (row.before + row.after) * min(@before.sum(), @after.sum())
+    >= items * (@before.sum() + @after.sum())
+}
+
+// The observed and the expected count of a row's two cells, in a table with these totals.
+fn cells(row: Row, before: Int, after: Int) -> [(F64, F64); 2] {
+  share = F64(row.before + row.after) / F64(before + after)
+  [(F64(row.before), share * F64(before)), (F64(row.after), share * F64(after))]
+}
+
+fn log_ratio(observed: F64, expected: F64) -> F64 {
+  if observed == 0.0 { 0.0 } else { observed * (observed / expected).ln() }
+}
+
+fn Study.own_p_value(self, row: Row) -> F64 {
+  exponent = cells(row, @before.sum(), @after.sum()).sum(cell => log_ratio(cell.0, cell.1))
+  two_sided = 2.0 * (-exponent).exp()
+  min(1.0, two_sided * F64(@categories().size + 1) / 0.5)
+}
+
+// One less the power series of the lower incomplete gamma function.
+fn upper_tail(statistic: F64, degrees_of_freedom: Int) -> F64 {
+  if statistic <= 0.0 { return 1.0 }
+  if statistic > 1000.0 { return 0.0 }
+  shape = F64(degrees_of_freedom) / 2.0
+  half = statistic / 2.0
+  var term = (shape * half.ln() - half - (shape + 1.0).ln_gamma()).exp(), lower = 0.0
+  for n in 1..1000 {
+    lower += term
+    term *= half / (shape + F64(n))
+  }
+
+  1.0 - lower
+}
+
+fn Study.spread_p_value(self, groups: [Row]) -> F64 {
+  common = groups.filter(row => @expects(row, @thresholds.min_expected))
+  before = common.sum(row => row.before)
+  after = common.sum(row => row.after)
+  if common.size < 2 or before == 0 or after == 0 { return 1.0 }
+
+  var pearson = 0.0, g = 0.0
+  for row in common {
+    for (observed, expected) in cells(row, before, after) {
+      pearson += (observed - expected).powi(2) / expected
+      g += 2.0 * log_ratio(observed, expected)
+    }
+  }
+
+  min(1.0, upper_tail(min(pearson, g), common.size - 1) / 0.5)
+}
+
+fn Study.is_significant(self, row: Row) -> Bool { @own_p_value(row) <= @thresholds.max_p_value }
+
+fn Study.is_pooled(self, row: Row) -> Bool {
+  not @expects(row, @thresholds.min_expected) and not @is_significant(row)
+}
+
+fn Study.ranked_groups(self) -> List<Row> {
+  var groups = @categories().filter(row => not @is_pooled(row))
+  rare = @categories().filter(row => @is_pooled(row))
+  if not rare.is_empty() {
+    groups.push(Row {
+      group: :pooled,
+      before: rare.sum(row => row.before),
+      after: rare.sum(row => row.after),
+    })
+  }
+
+  groups.sorted_by(row => (-@rise(row).abs(), -@rise(row)))
+}
+
+fn Study.distance(self, groups: [Row]) -> F64 { F64(@moved(groups)) / F64(2 * @whole()) }
+
+fn Study.p_value(self, groups: [Row]) -> F64 {
+  min(@spread_p_value(groups), groups.map(row => @own_p_value(row)).min() else 1.0)
+}
+
+fn Study.verdict(self, groups: [Row]) -> Verdict {
+  if min(@before.sum(), @after.sum()) < @thresholds.min_items { return :too_few_items }
+  if groups.all(row => row.group is :pooled) { return :too_sparse }
+  if @distance(groups) < @thresholds.min_distance { return :not_large }
+  if @p_value(groups) > @thresholds.max_p_value { return :not_significant }
+  :drift
+}
+
+fn Study.responsible(self, groups: [Row]) -> List<Row> {
+  if @verdict(groups) != :drift { return [] }
+  significant = groups.filter(row => @is_significant(row))
+  is_spread = @spread_p_value(groups) <= @thresholds.max_p_value
+  is_explained = 4 * @moved(significant) >= @moved(groups)
+  suspects = if is_spread and not is_explained { groups } else { significant[..] }
+  biggest = suspects.map(row => @rise(row).abs()).max() else 0
+  suspects.filter(row => {
+    moved = @rise(row).abs()
+    F64(moved) / F64(@whole()) >= @thresholds.min_distance or 2 * moved >= biggest
+  })
+}
+
+fn one_of<T: Copy>(edit rng: Rng, choices: [T]) -> T { choices[rng.below(choices.size)] }
+
+// Two mixes of a similar shape, with rare, new and missing categories, and more or less noise.
+fn random_study(edit rng: Rng) -> Study {
+  var before: List<Int> = [1], after: List<Int> = [1]
+  before_scale = one_of(edit rng, [1, 1, 3, 50])
+  after_scale = one_of(edit rng, [1, 1, 3, 50])
+  noise = one_of(edit rng, [0, 2, 6, 12])
+  for _ in 0..one_of(edit rng, [1, 2, 4, 10, 30]) {
+    usual = one_of(edit rng, [0, 1, 3, 6, 12, 12, 25, 60])
+    before.push(usual * before_scale)
+    after.push(match rng.below(20) {
+      0 => 0
+      1 => rng.below(40)
+      else => max(usual * after_scale + rng.below(2 * noise + 1) - noise, 0)
+    })
+  }
+
+  // No p-value is exactly one of these levels, where the two versions might round differently.
+  thresholds = Thresholds {
+    min_items: one_of(edit rng, [1, 1, 30, 200]),
+    min_distance: one_of(edit rng, [0.0, 0.02, 0.05, 0.1, 0.25]),
+    max_p_value: one_of(edit rng, [0.47, 0.053, 0.0097, 0.000_083]),
+    min_expected: one_of(edit rng, [1, 3, 5, 8, 20]),
+  }
+
+  Study { before, after, thresholds }
+}
+
+fn mix_of(counts: [Int]) -> Mix<Int> {
+  Mix.of_counts(Map.of_pairs(List.filled_by(counts.size, i => (i, counts[i]))))
+}
+
+fn is_close(value: F64, wanted: F64) -> Bool { (value - wanted).abs() <= 1e-11 + wanted * 1e-9 }
+
+test "a report is the one that the plain version works out" (seed: u32) {
+  var rng = random.new(seed)
+  for _ in 0..30 {
+    study = random_study(edit rng)
+    report = compare(mix_of(study.before), mix_of(study.after), study.thresholds)
+    groups = study.ranked_groups()
+
+    expect report.movers.map(mover => mover.group) == groups.map(row => row.group)
+    for at, mover in report.movers {
+      expect mover.counts.reference == groups[at].before and mover.counts.recent == groups[at].after
+      expect is_close(mover.p_value, study.own_p_value(groups[at]))
+    }
+
+    expect is_close(report.distance, study.distance(groups))
+    expect is_close(report.p_value, study.p_value(groups))
+    expect report.verdict == study.verdict(groups)
+    expect report.responsible.map(mover => mover.group)
+      == study.responsible(groups).map(row => row.group)
+  }
+}
