@@ -73,7 +73,8 @@ variant. Floats can't, so put them in buckets first. `stet run demo/main.stet` r
 - `movers` has every group, biggest shift first. A group is `:category(c)` or `:pooled`.
 - `responsible` is empty without drift. With it, these are the movers that are significant by
   themselves, and shifted by `min_distance` or at least half as far as the biggest of those. If the
-  change is spread too thinly for them to account for it, size alone decides.
+  change is spread too thinly for them to account for it, size alone decides. A group that
+  didn't move is never named.
 - `newcomers` and `disappearances` list every category that only one mix has, most frequent first.
   A rare category may be on them by chance, so look at its count.
 

@@ -64,7 +64,9 @@ internal fn responsible<C: Copy>(
   suspects = if significant.is_empty() or is_unexplained { movers } else { significant[..] }
   biggest = scaled_shift((suspects.first() else return []).counts, totals)
   suspects.filter(mover => {
-    mover.shift >= min_distance or 2 * scaled_shift(mover.counts, totals) >= biggest
+    // A min_distance of 0 mustn't name a group that didn't move.
+    shift = scaled_shift(mover.counts, totals)
+    2 * shift >= biggest or (shift > 0 and mover.shift >= min_distance)
   })
 }
 

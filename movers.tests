@@ -100,3 +100,9 @@ test "significant movers that are exactly half of a spread change take all the b
   recent = List.filled(50, 16) + List.filled(50, 4) + List.filled(20, 10)
   expect blamed(List.filled(100, 10_000), recent).size == 20
 }
+
+test "a category whose share didn't move isn't named, even if any distance will do" {
+  recent = List.filled(30, 17) + List.filled(30, 3) + List.filled(40, 10)
+  named = blamed(List.filled(100, 10_000), recent, Thresholds { min_distance: 0.0 })
+  expect named == range_of(60).map(category => Group<Int>.category(category))
+}

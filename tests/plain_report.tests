@@ -119,7 +119,7 @@ fn Study.responsible(self, groups: [Row]) -> List<Row> {
   is_explained = 4 * @moved(significant) >= @moved(groups)
   suspects = if is_spread and not is_explained { groups } else { significant[..] }
   biggest = suspects.map(row => @rise(row).abs()).max() else 0
-  suspects.filter(row => {
+  suspects.filter(row => @rise(row) != 0).filter(row => {
     moved = @rise(row).abs()
     F64(moved) / F64(@whole()) >= @thresholds.min_distance or 2 * moved >= biggest
   })
