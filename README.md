@@ -58,7 +58,7 @@ variant. Floats can't, so put them in buckets first. `stet run demo/main.stet` r
 | `Thresholds.min_items` | 200 | Sample size: how many items each mix needs. |
 | `Thresholds.min_distance` | 0.1 | Distance: the share of items that must have changed category. An error code that grows from 0% to 5% is a distance of 0.05. |
 | `Thresholds.max_p_value` | 0.01 | Significance: how often one report may take chance for a change. |
-| `Thresholds.min_expected` | 5 | A category is pooled if the smaller mix would be expected to have fewer items of it. |
+| `Thresholds.min_expected` | 5 | A category is pooled if the smaller mix would be expected to have fewer items of it. The chi-square test needs 5, even if this is lower. |
 
 ## Reading a report
 

@@ -19,8 +19,7 @@ pub data Thresholds {
   min_distance: Fraction = 0.1,
   // Significance: how often one report may take chance for a real change.
   max_p_value: Level = 0.01,
-  // A category is pooled if the smaller mix is expected to have fewer items of it than this. Below
-  // 5, the chi-square test's p-values become too small.
+  // A category is pooled if the smaller mix is expected to have fewer items of it than this.
   min_expected: Positive = 5,
 }
 
@@ -134,11 +133,15 @@ fn distance_between<C>(parts: [Part<C>], totals: Counts) -> Fraction {
   ratio(gained, i128(totals.reference) * totals.recent)
 }
 
+// With fewer items than this expected in a group, the chi-square test's p-values are too small.
+const min_expected_for_chi_square = 5
+
 // The chi-square test sees a change that's spread thinly over many categories, which their own
 // tests would miss. It's only given the common ones, since it overrates a single item where none
 // was expected. Its p-value is doubled, since the groups' own tests get half of the false alarms.
 fn spread_p_value<C>(parts: [Part<C>], totals: Counts, min_expected: Positive) -> Fraction {
-  common = parts.map(part => part.counts).filter(counts => is_common(counts, totals, min_expected))
+  needed = max(min_expected, min_expected_for_chi_square)
+  common = parts.map(part => part.counts).filter(counts => is_common(counts, totals, needed))
   doubled = 2.0 * chi_square_test(common)
   if doubled > 1.0 { 1.0 } else { doubled }
 }

@@ -62,7 +62,7 @@ fn upper_tail(statistic: F64, degrees_of_freedom: Int) -> F64 {
 }
 
 fn Study.spread_p_value(self, groups: [Row]) -> F64 {
-  common = groups.filter(row => @expects(row, @thresholds.min_expected))
+  common = groups.filter(row => @expects(row, @thresholds.min_expected) and @expects(row, 5))
   before = common.sum(row => row.before)
   after = common.sum(row => row.after)
   if common.size < 2 or before == 0 or after == 0 { return 1.0 }

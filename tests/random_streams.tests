@@ -47,6 +47,23 @@ test "an unchanged stream is significant no more often than max_p_value allows" 
   expect false_alarms <= 20
 }
 
+// About one item of each small category is expected, which is too few for the chi-square test.
+test "a low min_expected doesn't raise more false alarms than max_p_value allows" {
+  set_time_limit(120s)
+  counts = [798_000] + List.filled(200, 1010)
+  reference = Mix.of_counts(Map.of_pairs(List.filled_by(counts.size, i => (i, counts[i]))))
+  weights = counts.map(count => F64(count))
+
+  thresholds = Thresholds { min_distance: 0.0, max_p_value: 0.005, min_expected: 1 }
+  var rng = random.new(3), false_alarms = 0
+  for _ in 0..3000 {
+    recent = sample(edit rng, weights, 1000)
+    if compare(reference, recent, thresholds).has_drifted() { false_alarms += 1 }
+  }
+
+  expect false_alarms <= 15
+}
+
 test "a category that takes a fifth of a long-tailed stream is always caught, and named" {
   var rng = random.new(2), changed = long_tail(500) + [0.0]
   culprit = each(3, 499, 500)  // These are common, rare and new.
