@@ -105,6 +105,8 @@ pub fn compare<C: Key + Copy + Owned>(
   recent: Mix<C>,
   thresholds: Thresholds = Thresholds {},
 ) -> Report<C> {
+  claim never panics
+  claim terminates
   claim identical(result, report.compare(reference, recent, thresholds))
 
   report.compare(reference, recent, thresholds)

@@ -18,6 +18,11 @@ pub data Mover<C> {
 // Returns a mover for each part, biggest first. In a tie a rise goes before a fall, and otherwise
 // the parts keep their order.
 internal fn rank<C: Copy>(parts: [Part<C>], totals: Counts) -> List<Mover<C>> {
+  proved require totals.reference > 0 and totals.recent > 0
+  proved require parts.sum(part => part.counts.reference) == totals.reference
+  proved require parts.sum(part => part.counts.recent) == totals.recent
+
+  claim never panics
   claim result.size == parts.size
   claim result.sum(mover => mover.counts.reference) == parts.sum(part => part.counts.reference)
   claim result.sum(mover => mover.counts.recent) == parts.sum(part => part.counts.recent)
@@ -54,13 +59,15 @@ internal fn responsible<C: Copy>(
   min_distance: Fraction,
   max_p_value: Fraction,
 ) -> List<Mover<C>> {
+  proved require movers.sum(mover => mover.counts.reference) == totals.reference
+  proved require movers.sum(mover => mover.counts.recent) == totals.recent
+
+  claim never panics
   claim result.is_empty() == movers.is_empty()
 
   // The shifts add up to twice the distance.
   significant = movers.filter(mover => mover.p_value <= max_p_value)
-  is_unexplained = is_spread
-    and 4 * significant.sum(mover => scaled_shift(mover.counts, totals))
-      < movers.sum(mover => scaled_shift(mover.counts, totals))
+  is_unexplained = is_spread and 4 * total_shift(significant, totals) < total_shift(movers, totals)
   suspects = if significant.is_empty() or is_unexplained { movers } else { significant[..] }
   biggest = scaled_shift((suspects.first() else return []).counts, totals)
   suspects.filter(mover => {
@@ -73,3 +80,24 @@ internal fn responsible<C: Copy>(
 // A shift multiplied by both totals. Shifts are compared with each other in this form, since twice
 // a rounded sixth is less than a rounded third.
 fn scaled_shift(counts: Counts, totals: Counts) -> i128 { scaled_change(counts, totals).abs() }
+
+// The movers' shifts added up, and multiplied by both totals.
+internal fn total_shift<C>(movers: [Mover<C>], totals: Counts) -> i128 {
+  proved require movers.sum(mover => mover.counts.reference) <= totals.reference
+  proved require movers.sum(mover => mover.counts.recent) <= totals.recent
+
+  claim never panics
+  claim 0 <= result <= 2 * totals.reference * totals.recent
+
+  var total: i128 = 0
+  for at, mover in movers {
+    invariant 0
+      <= total
+      <= movers[..at].sum(each => each.counts.recent) * totals.reference
+        + movers[..at].sum(each => each.counts.reference) * totals.recent
+
+    total += scaled_shift(mover.counts, totals)
+  }
+
+  total
+}

@@ -2,7 +2,7 @@
 
 import ./mix { Mix }
 import ./numbers { Fraction, Positive }
-import ./significance { Counts, split_chance }
+import ./significance { Counts, as_p_value, split_chance }
 
 // What's tested as a unit: one category, or all those that are too rare.
 pub type Group<C> = category(C) | pooled
@@ -15,6 +15,7 @@ internal fn side_by_side<C: Key + Copy + Owned>(
   reference: Mix<C>,
   recent: Mix<C>,
 ) -> Map<C, Counts> {
+  claim never panics
   claim result.values().sum(row => row.reference) == reference.total
   claim result.values().sum(row => row.recent) == recent.total
   claim every category: C {
@@ -73,8 +74,7 @@ internal fn is_common(counts: Counts, totals: Counts, min_expected: Positive) ->
 // The p-value of one group's change. Its chance is multiplied by the number of tests (Bonferroni),
 // by 2 for the two directions, and by 2 since the chi-square test gets half of the false alarms.
 fn own_p_value(counts: Counts, totals: Counts, tests: Int) -> Fraction {
-  bound = split_chance(counts, totals) * F64(tests) * 4.0
-  if bound > 1.0 { 1.0 } else { bound }
+  as_p_value(split_chance(counts, totals) * F64(tests) * 4.0)
 }
 
 // Returns a part for each category that can be tested, and then one for the pool, if it has any.
@@ -88,6 +88,12 @@ internal fn pool<C: Key + Copy + Owned>(
   min_expected: Positive,
   max_p_value: Fraction,
 ) -> List<Part<C>> {
+  proved require totals.reference > 0 and totals.recent > 0
+  proved require rows.values().sum(row => row.reference) == totals.reference
+  proved require rows.values().sum(row => row.recent) == totals.recent
+
+  claim never panics
+
   // No item is lost or counted twice.
   claim result.sum(part => part.counts.reference) == rows.values().sum(row => row.reference)
   claim result.sum(part => part.counts.recent) == rows.values().sum(row => row.recent)

@@ -6,7 +6,7 @@ import ./mix { Mix }
 import ./movers { Mover, is_ranked, rank, responsible }
 import ./numbers { Fraction, Positive, ratio }
 import ./pooling { Group, Part, is_common, pool, side_by_side }
-import ./significance { Counts, chi_square_test, scaled_change }
+import ./significance { Counts, as_p_value, chi_square_test, scaled_change }
 import ./turnover { Tally, lists_only_in, only_in }
 
 // 0 would be met only by underflow, and 1 even by two identical mixes.
@@ -56,6 +56,8 @@ internal fn compare<C: Key + Copy + Owned>(
   recent: Mix<C>,
   thresholds: Thresholds,
 ) -> Report<C> {
+  claim never panics
+  claim terminates
   claim result.totals.reference == reference.total and result.totals.recent == recent.total
   claim result.has_drifted()
     == (reference.total >= thresholds.min_items
@@ -140,8 +142,18 @@ const min_expected_for_chi_square = 5
 // tests would miss. It's only given the common ones, since it overrates a single item where none
 // was expected. Its p-value is doubled, since the groups' own tests get half of the false alarms.
 fn spread_p_value<C>(parts: [Part<C>], totals: Counts, min_expected: Positive) -> Fraction {
+  proved require totals.reference > 0 and totals.recent > 0
+  proved require parts.sum(part => part.counts.reference) == totals.reference
+  proved require parts.sum(part => part.counts.recent) == totals.recent
+
+  claim never panics
+
   needed = max(min_expected, min_expected_for_chi_square)
-  common = parts.map(part => part.counts).filter(counts => is_common(counts, totals, needed))
-  doubled = 2.0 * chi_square_test(common)
-  if doubled > 1.0 { 1.0 } else { doubled }
+  rows = parts.map(part => part.counts)
+  prove rows.sum(counts => counts.reference) == totals.reference
+  prove rows.sum(counts => counts.recent) == totals.recent
+  common = rows.filter(counts => is_common(counts, totals, needed))
+  prove common.sum(counts => counts.reference) <= rows.sum(counts => counts.reference)
+  prove common.sum(counts => counts.recent) <= rows.sum(counts => counts.recent)
+  as_p_value(2.0 * chi_square_test(common))
 }

@@ -1,6 +1,7 @@
 // Works out how likely a difference between two samples would be, if both came from the same mix.
 // The reference is treated as a sample too, so a small one isn't trusted more than it deserves.
 
+import ./mix { max_total }
 import ./numbers { Fraction }
 
 // A number of items in each of the two samples.
@@ -8,7 +9,12 @@ pub data Counts { reference: Size, recent: Size }
 
 internal fn Counts.both(self) -> Int { @reference + @recent }
 
-internal fn total_of(parts: [Counts]) -> Counts {
+fn total_of(parts: [Counts]) -> Counts {
+  proved require parts.sum(part => part.reference) <= max_total
+  proved require parts.sum(part => part.recent) <= max_total
+
+  claim never panics
+
   Counts { reference: parts.sum(part => part.reference), recent: parts.sum(part => part.recent) }
 }
 
@@ -17,12 +23,25 @@ internal fn scaled_change(part: Counts, totals: Counts) -> i128 {
   i128(part.recent) * totals.reference - i128(part.reference) * totals.recent
 }
 
+// Caps a bound on a chance at 1. The prover can't follow exp or ln, so it's only tested that a
+// bound is never undefined. If one ever were, it counts as no evidence, and doesn't stop the
+// caller.
+internal fn as_p_value(bound: F64) -> Fraction {
+  if 0.0 <= bound < 1.0 { bound } else { 1.0 }
+}
+
 // The p-value of a chi-square test that two samples are split among the parts in the same way. It's
 // only accurate if each part is expected to have several items in each sample. Even then, Pearson's
 // statistic overrates a small part that has too many, and the G statistic one that has too few, so
 // this takes the smaller of the two.
-internal fn chi_square_test(parts: [Counts]) -> Fraction {
-  require parts.all(part => part.both() > 0)
+internal fn chi_square_test(parts: [Counts]) -> F64 {
+  proved require every part in parts { part.both() > 0 }
+  proved require parts.sum(part => part.reference) <= max_total
+  proved require parts.sum(part => part.recent) <= max_total
+
+  claim never panics
+  claim terminates
+  tested claim 0.0 <= result <= 1.0
 
   totals = total_of(parts)
   if parts.size < 2 or totals.reference == 0 or totals.recent == 0 { return 1.0 }
@@ -45,7 +64,7 @@ fn pearson_term(part: Counts, totals: Counts) -> F64 {
 // The chance that a chi-square variable is at least `statistic`. For whole degrees of freedom
 // that's a finite sum (Abramowitz and Stegun, 26.4.4 and 26.4.5). Each term is worked out from its
 // logarithm, since its factors can overflow.
-fn chi_square_tail(statistic: F64, degrees_of_freedom: Int) -> Fraction {
+fn chi_square_tail(statistic: F64, degrees_of_freedom: Int) -> F64 {
   half = statistic / 2.0
   if half == 0.0 { return 1.0 }
 
@@ -66,6 +85,10 @@ fn chi_square_tail(statistic: F64, degrees_of_freedom: Int) -> Fraction {
 // theorems 1 and 4), so unlike the chi-square test it holds however few items are expected.
 internal fn split_chance(part: Counts, totals: Counts) -> F64 {
   require totals.reference > 0 and totals.recent > 0
+
+  claim never panics
+  claim terminates
+  tested claim 0.0 <= result <= 1.0
 
   (-log_likelihood_ratio(part, totals)).exp()
 }

@@ -7,6 +7,7 @@ pub data Tally<C> { category: C, count: Int }
 // Returns the categories of `mix` that `other` lacks, with their counts, most frequent first. Ties
 // keep the order that they first appeared in.
 internal fn only_in<C: Key + Copy + Owned>(mix: Mix<C>, other: Mix<C>) -> List<Tally<C>> {
+  claim never panics
   claim lists_only_in(result, mix, other)
 
   var tallies = List<Tally<C>>()
