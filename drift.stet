@@ -3,7 +3,7 @@
 
 pub module
 
-import ./mix
+import ./mix { too_many_items }
 import ./movers
 import ./numbers
 import ./pooling
@@ -53,6 +53,10 @@ pub fn Monitor.new(
   span: Span = Span {},
   thresholds: Thresholds = Thresholds {},
 ) -> Monitor<C> fails SetupError {
+  claim never panics
+  claim fails
+    == (old reference.total < thresholds.min_items
+      or (span.block_size is some(size) and span.blocks * size < thresholds.min_items))
   claim if succeeds {
     identical(result.reference, old reference)
       and identical(result.thresholds, thresholds)
@@ -69,6 +73,7 @@ pub fn Monitor.new(
 
 // Counts one item. If the newest block is full, it rotates first.
 pub fn Monitor.add(edit self, category: C) {
+  claim never panics except [too_many_items]
   claim @window.has_added(old @window, category)
   claim identical(self, Monitor { ..old self, window: @window })
 
@@ -78,6 +83,7 @@ pub fn Monitor.add(edit self, category: C) {
 // Starts a new block now, and forgets the oldest if there would be too many. Call this on a timer
 // to watch a length of time. It rotates even if no item has arrived since the last call.
 pub fn Monitor.rotate(edit self) {
+  claim never panics
   claim @window.has_rotated(old @window)
   claim identical(self, Monitor { ..old self, window: @window })
 
@@ -94,6 +100,8 @@ pub fn Monitor.recent(self) -> Mix<C> {
 // Compares the recent mix with the reference. It visits every category of every live block, so call
 // it once in a while and not for each item.
 pub fn Monitor.report(self) -> Report<C> {
+  claim never panics except [too_many_items]
+  claim terminates
   claim identical(result, report.compare(@reference, @recent(), @thresholds))
 
   compare(@reference, @recent(), @thresholds)

@@ -46,6 +46,7 @@ pub fn Mix.count_of(self, category: C) -> Size { @counts.get(category) else 0 }
 
 // Adds items of one category. Adding 0 doesn't make the category known.
 pub fn Mix.add(edit self, category: C, count: Int = 1) fails CountError {
+  claim never panics
   claim fails == (count < 0 or old @total + count > max_total)
   claim if fails { identical(self, old self) }
   claim if succeeds { @has_gained(old self, category, count) }
@@ -61,12 +62,16 @@ internal fn Mix.increase(edit self, category: C, count: Size) {
 
   claim @has_gained(old self, category, count)
 
-  @total += count
+  @total = Size.of(@total + count) else too_many_items()
   @counts.get_or_insert(category, 0) += count
 }
 
+// Only a monitor can get here, and that would take decades of adding items without a pause.
+internal fn too_many_items() -> never { panic("the live blocks can't hold more than 2^56 items") }
+
 // Adds all the items of another mix.
 internal fn Mix.absorb(edit self, other: Mix<C>) {
+  claim never panics except [too_many_items]
   claim @total == old @total + other.total
   claim every category: C {
     @count_of(category) == (old self).count_of(category) + other.count_of(category)

@@ -5,6 +5,8 @@ part of report
 // Returns a few lines of text. Each list is cut to `max_listed` entries, and says how many it left
 // out.
 pub fn Report.summary<C: Shown>(self, max_listed: Positive = 5) -> Text {
+  claim never panics
+
   lines = [
     "{headline(@verdict)}: distance {percent(@distance)}, {p_text(@p_value)}",
     "  items: {@totals.recent.with_commas()} recent, {@totals.reference.with_commas()} in the reference",
