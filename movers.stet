@@ -1,6 +1,6 @@
 // Ranks the groups by how far they moved, and picks out those that are responsible for a drift.
 
-import ./numbers { Fraction, ratio }
+import ./numbers { Fraction, is_ratio, ratio }
 import ./pooling { Group, Part }
 import ./significance { Counts, scaled_change }
 
@@ -27,6 +27,7 @@ internal fn rank<C: Copy>(parts: [Part<C>], totals: Counts) -> List<Mover<C>> {
   claim result.sum(mover => mover.counts.reference) == parts.sum(part => part.counts.reference)
   claim result.sum(mover => mover.counts.recent) == parts.sum(part => part.counts.recent)
   claim is_ranked(result)
+  claim every mover in result { is_measured(mover, totals) }
 
   whole = i128(totals.reference) * totals.recent
   var movers = parts.map(part => Mover {
@@ -44,6 +45,20 @@ internal fn rank<C: Copy>(parts: [Part<C>], totals: Counts) -> List<Mover<C>> {
 
 internal spec fn is_ranked<C>(movers: [Mover<C>]) -> Bool {
   every i in 1..movers.size { movers[i - 1].shift >= movers[i].shift }
+}
+
+// Whether a mover's shares and shift are those of its counts.
+internal spec fn is_measured<C>(mover: Mover<C>, totals: Counts) -> Bool {
+  is_ratio(mover.reference_share, mover.counts.reference, totals.reference)
+    and is_ratio(mover.recent_share, mover.counts.recent, totals.recent)
+    and is_ratio(mover.shift, gap(mover.counts, totals), totals.reference * totals.recent)
+}
+
+// The difference between a group's two shares, over the common denominator of both totals.
+internal spec fn gap(counts: Counts, totals: Counts) -> Int {
+  before = counts.reference * totals.recent
+  after = counts.recent * totals.reference
+  max(before, after) - min(before, after)
 }
 
 // Returns the movers to name for a drift, which are those whose own change is both significant and
@@ -87,10 +102,12 @@ internal fn total_shift<C>(movers: [Mover<C>], totals: Counts) -> i128 {
   proved require movers.sum(mover => mover.counts.recent) <= totals.recent
 
   claim never panics
+  claim result == movers.sum(mover => gap(mover.counts, totals))
   claim 0 <= result <= 2 * totals.reference * totals.recent
 
   var total: i128 = 0
   for at, mover in movers {
+    invariant total == movers[..at].sum(each => gap(each.counts, totals))
     invariant 0
       <= total
       <= movers[..at].sum(each => each.counts.recent) * totals.reference

@@ -14,7 +14,16 @@ internal fn ratio(part: i128, whole: i128) -> Fraction {
   require 0 <= part <= whole and whole > 0
 
   claim never panics
+  claim is_ratio(result, part, whole)
 
   units = Int(part.mul_div(steps, whole, :floor) else panic("a fraction's steps fit in an i128"))
   F64(units) / F64(steps)
+}
+
+// Whether `value` is part / whole, rounded down to 15 decimal places.
+internal spec fn is_ratio(value: F64, part: Int, whole: Int) -> Bool {
+  opaque
+  whole > 0
+    and 0 <= part * 1_000_000_000_000_000 / whole <= 1_000_000_000_000_000
+    and identical(value, F64(part * 1_000_000_000_000_000 / whole) / 1e15)
 }

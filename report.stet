@@ -3,10 +3,10 @@
 part summary
 
 import ./mix { Mix }
-import ./movers { Mover, is_ranked, rank, responsible }
-import ./numbers { Fraction, Positive, ratio }
+import ./movers { Mover, gap, is_measured, is_ranked, rank, responsible, total_shift }
+import ./numbers { Fraction, Positive, is_ratio, ratio }
 import ./pooling { Group, Part, is_common, pool, side_by_side }
-import ./significance { Counts, as_p_value, chi_square_test, scaled_change }
+import ./significance { Counts, as_p_value, chi_square_test }
 import ./turnover { Tally, lists_only_in, only_in }
 
 // 0 would be met only by underflow, and 1 even by two identical mixes.
@@ -74,6 +74,17 @@ internal fn compare<C: Key + Copy + Owned>(
       and result.movers.sum(mover => mover.counts.recent) == recent.total
   }
 
+  claim every mover in result.movers { is_measured(mover, result.totals) }
+  claim if reference.total > 0 and recent.total > 0 {
+    is_ratio(
+      result.distance,
+      result.movers.sum(mover => gap(mover.counts, result.totals)),
+      2 * reference.total * recent.total,
+    )
+  } else {
+    result.distance == 0.0 and result.p_value == 1.0 and result.movers.is_empty()
+  }
+
   totals = Counts { reference: reference.total, recent: recent.total }
   var report = Report {
     verdict: :too_few_items,
@@ -89,10 +100,11 @@ internal fn compare<C: Key + Copy + Owned>(
   rows = side_by_side(reference, recent)
   parts = pool(rows, totals, thresholds.min_expected, thresholds.max_p_value)
   spread = spread_p_value(parts, totals, thresholds.min_expected)
-  report.distance = distance_between(parts, totals)
   report.p_value = spread
   for part in parts { report.p_value = min(report.p_value, part.p_value) }
   report.movers = rank(parts, totals)
+  report.distance =
+    ratio(total_shift(report.movers, totals), 2 * i128(totals.reference) * totals.recent)
 
   is_all_pooled = parts.all(part => part.group is :pooled)
   report.verdict = judge(totals, report.distance, report.p_value, is_all_pooled, thresholds)
@@ -116,23 +128,6 @@ fn judge(
   if min(totals.reference, totals.recent) < thresholds.min_items { return :too_few_items }
   if is_large and p_value <= thresholds.max_p_value { return :drift }
   if is_all_pooled { :too_sparse } else if is_large { :not_significant } else { :not_large }
-}
-
-// The shares that rose gained just what the others lost, so the gains alone are the distance.
-fn distance_between<C>(parts: [Part<C>], totals: Counts) -> Fraction {
-  proved require totals.reference > 0 and totals.recent > 0
-  proved require parts.sum(part => part.counts.recent) == totals.recent
-
-  claim never panics
-
-  var gained: i128 = 0
-  for at, part in parts {
-    invariant 0 <= gained <= parts[..at].sum(each => each.counts.recent) * totals.reference
-
-    gained += max(scaled_change(part.counts, totals), 0)
-  }
-
-  ratio(gained, i128(totals.reference) * totals.recent)
 }
 
 // With fewer items than this expected in a group, the chi-square test's p-values are too small.
