@@ -17,7 +17,7 @@ pub data Mover<C> {
 
 // Returns a mover for each part, biggest first. In a tie a rise goes before a fall, and otherwise
 // the parts keep their order.
-internal fn rank<C: Copy>(parts: [Part<C>], totals: Counts) -> List<Mover<C>> {
+internal fn rank<C: Key + Copy>(parts: [Part<C>], totals: Counts) -> List<Mover<C>> {
   proved require totals.reference > 0 and totals.recent > 0
   proved require parts.sum(part => part.counts.reference) == totals.reference
   proved require parts.sum(part => part.counts.recent) == totals.recent
@@ -27,6 +27,18 @@ internal fn rank<C: Copy>(parts: [Part<C>], totals: Counts) -> List<Mover<C>> {
   claim result.sum(mover => mover.counts.reference) == parts.sum(part => part.counts.reference)
   claim result.sum(mover => mover.counts.recent) == parts.sum(part => part.counts.recent)
   claim is_ranked(result)
+  claim every mover in result {
+    any part in parts {
+      part.group == mover.group and part.counts == mover.counts and part.p_value == mover.p_value
+    }
+  }
+
+  claim result.count(mover => mover.group == :pooled) == parts.count(part => part.group == :pooled)
+  claim every category: C {
+    result.count(mover => mover.group == :category(category))
+      == parts.count(part => part.group == :category(category))
+  }
+
   claim every mover in result { is_measured(mover, totals) }
 
   whole = i128(totals.reference) * totals.recent

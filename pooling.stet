@@ -18,6 +18,7 @@ internal fn side_by_side<C: Key + Copy + Owned>(
   claim never panics
   claim result.values().sum(row => row.reference) == reference.total
   claim result.values().sum(row => row.recent) == recent.total
+  claim result.size == category_count(reference, recent)
   claim every category: C {
     if result.get(category) is some(row) {
       row.reference == reference.count_of(category)
@@ -33,6 +34,7 @@ internal fn side_by_side<C: Key + Copy + Owned>(
     invariant rows.values().sum(row => row.reference) + _rest.entry_list().sum(entry => entry.value)
       == reference.total
     invariant rows.values().sum(row => row.recent) == 0
+    invariant rows.size + _rest.size() == reference.counts.size
     invariant every key: C {
       rows.has(key) == (reference.counts.has(key) and not _rest.has(key))
     }
@@ -46,6 +48,8 @@ internal fn side_by_side<C: Key + Copy + Owned>(
 
   for category, count in recent.counts {
     invariant rows.values().sum(row => row.reference) == reference.total
+    invariant rows.size + _rest.entry_list().count(entry => not reference.counts.has(entry.key))
+      == category_count(reference, recent)
     invariant rows.values().sum(row => row.recent) + _rest.entry_list().sum(entry => entry.value)
       == recent.total
     invariant every key: C {
@@ -64,16 +68,38 @@ internal fn side_by_side<C: Key + Copy + Owned>(
   rows
 }
 
+// How many categories are in either mix.
+internal spec fn category_count<C: Key + Copy + Owned>(reference: Mix<C>, recent: Mix<C>) -> Int {
+  reference.counts.size
+    + recent.counts.entry_list().count(entry => not reference.counts.has(entry.key))
+}
+
+// Whether each mix would have at least `items` of a group, if both had the same share of it.
+internal spec fn is_expected(counts: Counts, totals: Counts, items: Int) -> Bool {
+  opaque
+  group = counts.reference + counts.recent
+  all = totals.reference + totals.recent
+  group * totals.reference >= items * all and group * totals.recent >= items * all
+}
+
 // Whether the smaller sample would be expected to have `min_expected` of these items, if nothing
 // had changed. It mustn't look at how the items are split, or the chi-square test would be given
 // just the rare categories that were lucky, and raise false alarms.
 internal fn is_common(counts: Counts, totals: Counts, min_expected: Positive) -> Bool {
+  claim result == is_expected(counts, totals, min_expected)
+
   i128(counts.both()) * min(totals.reference, totals.recent) >= i128(min_expected) * totals.both()
 }
 
 // The p-value of one group's change. Its chance is multiplied by the number of tests (Bonferroni),
 // by 2 for the two directions, and by 2 since the chi-square test gets half of the false alarms.
-fn own_p_value(counts: Counts, totals: Counts, tests: Int) -> Fraction {
+internal fn own_p_value(counts: Counts, totals: Counts, tests: Int) -> Fraction {
+  require totals.reference > 0 and totals.recent > 0
+
+  claim never panics
+  claim terminates
+  claim result == 1.0 or result >= split_chance(counts, totals) * F64(tests) * 4.0
+
   as_p_value(split_chance(counts, totals) * F64(tests) * 4.0)
 }
 
@@ -97,6 +123,21 @@ internal fn pool<C: Key + Copy + Owned>(
   // No item is lost or counted twice.
   claim result.sum(part => part.counts.reference) == rows.values().sum(row => row.reference)
   claim result.sum(part => part.counts.recent) == rows.values().sum(row => row.recent)
+  claim result.count(part => part.group == :pooled) <= 1
+  claim every part in result {
+    part.p_value == own_p_value(part.counts, totals, rows.size + 1)
+      and if part.group is :category(category) { rows.get(category) == part.counts }
+  }
+
+  claim every category: C {
+    result.count(part => part.group == :category(category))
+      == if rows.get(category) is some(counts)
+          and stands_alone(counts, totals, rows.size + 1, min_expected, max_p_value) {
+            1
+          } else {
+            0
+          }
+  }
 
   tests = rows.size + 1
   var parts = List<Part<C>>(), pooled = Counts { reference: 0, recent: 0 }
@@ -109,6 +150,22 @@ internal fn pool<C: Key + Copy + Owned>(
         + pooled.recent
         + _rest.entry_list().sum(entry => entry.value.recent)
       == rows.values().sum(row => row.recent)
+    invariant every part in parts {
+      part.p_value == own_p_value(part.counts, totals, tests)
+        and part.group is :category(key)
+        and rows.get(key) == part.counts
+    }
+
+    invariant every key: C {
+      parts.count(part => part.group == :category(key))
+        == if rows.get(key) is some(row)
+            and not _rest.has(key)
+            and stands_alone(row, totals, tests, min_expected, max_p_value) {
+              1
+            } else {
+              0
+            }
+    }
 
     p_value = own_p_value(counts, totals, tests)
     if is_common(counts, totals, min_expected) or p_value <= max_p_value {
@@ -124,4 +181,19 @@ internal fn pool<C: Key + Copy + Owned>(
   }
 
   parts
+}
+
+// Whether a category with these counts is kept out of the pool.
+internal spec fn stands_alone(
+  counts: Counts,
+  totals: Counts,
+  tests: Size,
+  min_expected: Int,
+  max_p_value: F64,
+) -> Bool {
+  opaque
+  totals.reference > 0
+    and totals.recent > 0
+    and (is_expected(counts, totals, min_expected)
+      or own_p_value(counts, totals, tests) <= max_p_value)
 }

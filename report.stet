@@ -5,7 +5,7 @@ part summary
 import ./mix { Mix }
 import ./movers { Mover, gap, is_measured, is_ranked, rank, responsible, total_shift }
 import ./numbers { Fraction, Positive, is_ratio, ratio }
-import ./pooling { Group, Part, is_common, pool, side_by_side }
+import ./pooling { Group, category_count, is_common, own_p_value, pool, side_by_side, stands_alone }
 import ./significance { Counts, as_p_value, chi_square_test }
 import ./turnover { Tally, lists_only_in, only_in }
 
@@ -74,6 +74,10 @@ internal fn compare<C: Key + Copy + Owned>(
       and result.movers.sum(mover => mover.counts.recent) == recent.total
   }
 
+  claim if reference.total > 0 and recent.total > 0 {
+    has_groups_of(result.movers, reference, recent, thresholds)
+  }
+
   claim every mover in result.movers { is_measured(mover, result.totals) }
   claim if reference.total > 0 and recent.total > 0 {
     is_ratio(
@@ -97,16 +101,14 @@ internal fn compare<C: Key + Copy + Owned>(
 
   if totals.reference == 0 or totals.recent == 0 { return report }
 
-  rows = side_by_side(reference, recent)
-  parts = pool(rows, totals, thresholds.min_expected, thresholds.max_p_value)
-  spread = spread_p_value(parts, totals, thresholds.min_expected)
-  report.p_value = spread
-  for part in parts { report.p_value = min(report.p_value, part.p_value) }
-  report.movers = rank(parts, totals)
+  report.movers = movers_between(reference, recent, thresholds)
   report.distance =
     ratio(total_shift(report.movers, totals), 2 * i128(totals.reference) * totals.recent)
+  spread = spread_p_value(report.movers, totals, thresholds.min_expected)
+  report.p_value = spread
+  for mover in report.movers { report.p_value = min(report.p_value, mover.p_value) }
 
-  is_all_pooled = parts.all(part => part.group is :pooled)
+  is_all_pooled = report.movers.all(mover => mover.group is :pooled)
   report.verdict = judge(totals, report.distance, report.p_value, is_all_pooled, thresholds)
   if report.has_drifted() {
     is_spread = spread <= thresholds.max_p_value
@@ -115,6 +117,52 @@ internal fn compare<C: Key + Copy + Owned>(
   }
 
   report
+}
+
+fn movers_between<C: Key + Copy + Owned>(
+  reference: Mix<C>,
+  recent: Mix<C>,
+  thresholds: Thresholds,
+) -> List<Mover<C>> {
+  proved require reference.total > 0 and recent.total > 0
+
+  claim never panics
+  claim has_groups_of(result, reference, recent, thresholds)
+
+  totals = Counts { reference: reference.total, recent: recent.total }
+  rows = side_by_side(reference, recent)
+  parts = pool(rows, totals, thresholds.min_expected, thresholds.max_p_value)
+  rank(parts, totals)
+}
+
+// Whether each category has one mover, with its own counts, unless it's pooled. There's at most one
+// pool, so if the counts add up to the totals, it has all the rest.
+spec fn has_groups_of<C: Key + Copy + Owned>(
+  movers: [Mover<C>],
+  reference: Mix<C>,
+  recent: Mix<C>,
+  thresholds: Thresholds,
+) -> Bool {
+  opaque
+  totals = Counts { reference: reference.total, recent: recent.total }
+  tests = category_count(reference, recent) + 1
+  has_one_each = every category: C {
+    counts = counts_of(category, reference, recent)
+    is_alone = counts.both() > 0
+      and stands_alone(counts, totals, tests, thresholds.min_expected, thresholds.max_p_value)
+    movers.count(mover => mover.group == :category(category)) == if is_alone { 1 } else { 0 }
+  }
+
+  has_one_each and movers.count(mover => mover.group == :pooled) <= 1 and every mover in movers {
+    mover.p_value == own_p_value(mover.counts, totals, tests)
+      and if mover.group is :category(category) {
+        mover.counts == counts_of(category, reference, recent)
+      }
+  }
+}
+
+spec fn counts_of<C: Key + Copy + Owned>(category: C, reference: Mix<C>, recent: Mix<C>) -> Counts {
+  Counts { reference: reference.count_of(category), recent: recent.count_of(category) }
 }
 
 fn judge(
@@ -136,15 +184,15 @@ const min_expected_for_chi_square = 5
 // The chi-square test sees a change that's spread thinly over many categories, which their own
 // tests would miss. It's only given the common ones, since it overrates a single item where none
 // was expected. Its p-value is doubled, since the groups' own tests get half of the false alarms.
-fn spread_p_value<C>(parts: [Part<C>], totals: Counts, min_expected: Positive) -> Fraction {
+fn spread_p_value<C>(movers: [Mover<C>], totals: Counts, min_expected: Positive) -> Fraction {
   proved require totals.reference > 0 and totals.recent > 0
-  proved require parts.sum(part => part.counts.reference) == totals.reference
-  proved require parts.sum(part => part.counts.recent) == totals.recent
+  proved require movers.sum(mover => mover.counts.reference) == totals.reference
+  proved require movers.sum(mover => mover.counts.recent) == totals.recent
 
   claim never panics
 
   needed = max(min_expected, min_expected_for_chi_square)
-  rows = parts.map(part => part.counts)
+  rows = movers.map(mover => mover.counts)
   prove rows.sum(counts => counts.reference) == totals.reference
   prove rows.sum(counts => counts.recent) == totals.recent
   common = rows.filter(counts => is_common(counts, totals, needed))
