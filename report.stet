@@ -5,7 +5,9 @@ part summary
 import ./mix { Mix }
 import ./movers { Mover, gap, is_measured, is_ranked, rank, responsible, total_shift }
 import ./numbers { Fraction, Positive, is_ratio, ratio }
-import ./pooling { Group, category_count, is_common, own_p_value, pool, side_by_side, stands_alone }
+import ./pooling {
+  Group, category_count, is_common, is_expected, own_p_value, pool, side_by_side, stands_alone,
+}
 import ./significance { Counts, as_p_value, chi_square_test }
 import ./turnover { Tally, lists_only_in, only_in }
 
@@ -65,6 +67,7 @@ internal fn compare<C: Key + Copy + Owned>(
       and result.distance >= thresholds.min_distance
       and result.p_value <= thresholds.max_p_value)
 
+  claim has_true_verdict(result, thresholds)
   claim result.has_drifted() == (result.responsible.size > 0)
   claim lists_only_in(result.newcomers, recent, reference)
   claim lists_only_in(result.disappearances, reference, recent)
@@ -89,6 +92,11 @@ internal fn compare<C: Key + Copy + Owned>(
     result.distance == 0.0 and result.p_value == 1.0 and result.movers.is_empty()
   }
 
+  claim if reference.total > 0 and recent.total > 0 {
+    spread = spread_p_value(result.movers, result.totals, thresholds.min_expected)
+    is_least_p_value(result.p_value, spread, result.movers)
+  }
+
   totals = Counts { reference: reference.total, recent: recent.total }
   var report = Report {
     verdict: :too_few_items,
@@ -105,8 +113,7 @@ internal fn compare<C: Key + Copy + Owned>(
   report.distance =
     ratio(total_shift(report.movers, totals), 2 * i128(totals.reference) * totals.recent)
   spread = spread_p_value(report.movers, totals, thresholds.min_expected)
-  report.p_value = spread
-  for mover in report.movers { report.p_value = min(report.p_value, mover.p_value) }
+  report.p_value = least_p_value(spread, report.movers)
 
   is_all_pooled = report.movers.all(mover => mover.group is :pooled)
   report.verdict = judge(totals, report.distance, report.p_value, is_all_pooled, thresholds)
@@ -165,6 +172,42 @@ spec fn counts_of<C: Key + Copy + Owned>(category: C, reference: Mix<C>, recent:
   Counts { reference: reference.count_of(category), recent: recent.count_of(category) }
 }
 
+fn least_p_value<C>(spread: Fraction, movers: [Mover<C>]) -> Fraction {
+  claim never panics
+  claim is_least_p_value(result, spread, movers)
+
+  var least = spread
+  for at, mover in movers {
+    invariant is_least_p_value(least, spread, movers[..at])
+
+    if mover.p_value < least { least = mover.p_value }
+  }
+
+  least
+}
+
+spec fn is_least_p_value<C>(p_value: F64, spread: F64, movers: [Mover<C>]) -> Bool {
+  p_value <= spread
+    and (every mover in movers { p_value <= mover.p_value })
+    and (p_value == spread or any mover in movers { p_value == mover.p_value })
+}
+
+// Whether what the verdict says is true of the report.
+spec fn has_true_verdict<C>(report: Report<C>, thresholds: Thresholds) -> Bool {
+  has_enough =
+    report.totals.reference >= thresholds.min_items and report.totals.recent >= thresholds.min_items
+  is_all_pooled = every mover in report.movers { mover.group is :pooled }
+  is_large = report.distance >= thresholds.min_distance
+  is_significant = report.p_value <= thresholds.max_p_value
+  match report.verdict {
+    :too_few_items => not has_enough
+    :too_sparse => has_enough and is_all_pooled
+    :not_large => has_enough and not is_all_pooled and not is_large
+    :not_significant => has_enough and not is_all_pooled and is_large and not is_significant
+    :drift => has_enough and is_large and is_significant
+  }
+}
+
 fn judge(
   totals: Counts,
   distance: Fraction,
@@ -190,6 +233,10 @@ fn spread_p_value<C>(movers: [Mover<C>], totals: Counts, min_expected: Positive)
   proved require movers.sum(mover => mover.counts.recent) == totals.recent
 
   claim never panics
+  claim terminates
+  claim before chi_square_test(given) {
+    every counts in given { is_expected(counts, totals, max(min_expected, 5)) }
+  }
 
   needed = max(min_expected, min_expected_for_chi_square)
   rows = movers.map(mover => mover.counts)
