@@ -56,7 +56,9 @@ internal fn rank<C: Key + Copy>(parts: [Part<C>], totals: Counts) -> List<Mover<
 }
 
 internal spec fn is_ranked<C>(movers: [Mover<C>]) -> Bool {
-  every i in 1..movers.size { movers[i - 1].shift >= movers[i].shift }
+  every later in 0..movers.size {
+    every earlier in 0..later { movers[earlier].shift >= movers[later].shift }
+  }
 }
 
 // Whether a mover's shares and shift are those of its counts.
@@ -91,17 +93,75 @@ internal fn responsible<C: Copy>(
 
   claim never panics
   claim result.is_empty() == movers.is_empty()
+  claim identical(result, to_blame(movers, totals, is_spread, min_distance, max_p_value))
 
   // The shifts add up to twice the distance.
   significant = movers.filter(mover => mover.p_value <= max_p_value)
   is_unexplained = is_spread and 4 * total_shift(significant, totals) < total_shift(movers, totals)
   suspects = if significant.is_empty() or is_unexplained { movers } else { significant[..] }
   biggest = scaled_shift((suspects.first() else return []).counts, totals)
-  suspects.filter(mover => {
+  named = suspects.filter(mover => {
     // A min_distance of 0 mustn't name a group that didn't move.
     shift = scaled_shift(mover.counts, totals)
     2 * shift >= biggest or (shift > 0 and mover.shift >= min_distance)
   })
+
+  prove identical(named, suspects.filter(mover => is_large(mover, totals, biggest, min_distance)))
+  named
+}
+
+// The movers that README.md says are responsible for a drift, in the order that they're given.
+internal spec fn to_blame<C: Copy>(
+  movers: [Mover<C>],
+  totals: Counts,
+  is_spread: Bool,
+  min_distance: F64,
+  max_p_value: F64,
+) -> [Mover<C>] {
+  opaque
+
+  claim every named in result {
+    any mover in movers { identical(named, mover) }
+  }
+
+  claim if is_ranked(movers) { is_ranked(result) }
+
+  significant = movers.filter(mover => mover.p_value <= max_p_value)
+  proof filter_keeps_rank(movers, mover => mover.p_value <= max_p_value)
+  twice_distance = movers.sum(mover => gap(mover.counts, totals))
+  is_accounted_for = 4 * significant.sum(mover => gap(mover.counts, totals)) >= twice_distance
+  suspects = if significant.size > 0 and (is_accounted_for or not is_spread) {
+    significant
+  } else {
+    movers
+  }
+
+  if suspects.size == 0 { return [] }
+  biggest = gap(suspects[0].counts, totals)
+  proof filter_keeps_rank(suspects, mover => is_large(mover, totals, biggest, min_distance))
+  suspects.filter(mover => is_large(mover, totals, biggest, min_distance))
+}
+
+spec fn is_large<C>(mover: Mover<C>, totals: Counts, biggest: Int, min_distance: F64) -> Bool {
+  moved = gap(mover.counts, totals)
+  2 * moved >= biggest or (moved > 0 and mover.shift >= min_distance)
+}
+
+proof fn filter_keeps_rank<C: Copy>(movers: [Mover<C>], keep: fn(Mover<C>) -> Bool) {
+  claim if is_ranked(movers) { is_ranked(movers.filter(keep)) }
+
+  if movers.size > 0 and is_ranked(movers) {
+    front = movers[..movers.size - 1]
+    last = movers[movers.size - 1]
+    filter_keeps_rank(front, keep)
+    prove is_ranked(front)
+    prove every mover in front { mover.shift >= last.shift }
+    prove every mover in front.filter(keep) { mover.shift >= last.shift }
+    prove identical(
+      movers.filter(keep),
+      if keep(last) { front.filter(keep) + [last] } else { front.filter(keep) },
+    )
+  }
 }
 
 // A shift multiplied by both totals. Shifts are compared with each other in this form, since twice

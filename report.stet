@@ -3,7 +3,7 @@
 part summary
 
 import ./mix { Mix }
-import ./movers { Mover, gap, is_measured, is_ranked, rank, responsible, total_shift }
+import ./movers { Mover, gap, is_measured, is_ranked, rank, responsible, to_blame, total_shift }
 import ./numbers { Fraction, Positive, is_ratio, ratio }
 import ./pooling {
   Group, category_count, is_common, is_expected, own_p_value, pool, side_by_side, stands_alone,
@@ -96,6 +96,24 @@ internal fn compare<C: Key + Copy + Owned>(
     spread = spread_p_value(result.movers, result.totals, thresholds.min_expected)
     is_least_p_value(result.p_value, spread, result.movers)
   }
+
+  claim if result.has_drifted() {
+    spread = spread_p_value(result.movers, result.totals, thresholds.min_expected)
+    is_spread = spread <= thresholds.max_p_value
+    identical(
+      result.responsible,
+      to_blame(
+        result.movers, result.totals, is_spread, thresholds.min_distance, thresholds.max_p_value,
+      ),
+    )
+  }
+
+  // Whatever that rule is, it names only movers, and the biggest first.
+  claim every named in result.responsible {
+    any mover in result.movers { identical(named, mover) }
+  }
+
+  claim is_ranked(result.responsible)
 
   totals = Counts { reference: reference.total, recent: recent.total }
   var report = Report {
