@@ -37,8 +37,24 @@ pub fn Mix.of(items: [C]) -> Mix<C> {
 
 // Takes counts that were made elsewhere, or the `counts` of a mix that was saved.
 pub fn Mix.of_counts(counts: Map<C, Int>) -> Mix<C> fails CountError {
+  claim never panics
+  claim succeeds
+    == ((every _, count in counts { count >= 0 }) and counts.values().sum() <= max_total)
+  claim if succeeds {
+    every category: C { result.count_of(category) == (counts.get(category) else 0) }
+  }
+
   var mix = Mix<C>.new()
-  for category, count in counts { mix.add(category, count) }
+  for category, count in counts {
+    invariant mix.total + _rest.entry_list().sum(entry => entry.value) == counts.values().sum()
+    invariant every key, each in counts { _rest.has(key) or each >= 0 }
+    invariant every key: C {
+      mix.count_of(key) == if _rest.has(key) { 0 } else { counts.get(key) else 0 }
+    }
+
+    mix.add(category, count)
+  }
+
   mix
 }
 

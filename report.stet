@@ -9,7 +9,7 @@ import ./pooling {
   Group, category_count, is_common, is_expected, own_p_value, pool, side_by_side, stands_alone,
 }
 import ./significance { Counts, as_p_value, chi_square_test }
-import ./turnover { Tally, lists_only_in, only_in }
+import ./turnover { Tally, is_most_frequent_first, lists_only_in, only_in }
 
 // 0 would be met only by underflow, and 1 even by two identical mixes.
 pub type Level = F64 where 0.0 < it < 1.0
@@ -71,6 +71,7 @@ internal fn compare<C: Key + Copy + Owned>(
   claim result.has_drifted() == (result.responsible.size > 0)
   claim lists_only_in(result.newcomers, recent, reference)
   claim lists_only_in(result.disappearances, reference, recent)
+  claim is_most_frequent_first(result.newcomers) and is_most_frequent_first(result.disappearances)
   claim is_ranked(result.movers)
   claim if reference.total > 0 and recent.total > 0 {
     result.movers.sum(mover => mover.counts.reference) == reference.total

@@ -9,6 +9,7 @@ pub data Tally<C> { category: C, count: Int }
 internal fn only_in<C: Key + Copy + Owned>(mix: Mix<C>, other: Mix<C>) -> List<Tally<C>> {
   claim never panics
   claim lists_only_in(result, mix, other)
+  claim is_most_frequent_first(result)
 
   var tallies = List<Tally<C>>()
   for category, count in mix.counts {
@@ -28,4 +29,8 @@ internal spec fn lists_only_in<C: Key + Copy + Owned>(
     tallies.count(tally => tally.category == category)
       == if mix.count_of(category) > 0 and other.count_of(category) == 0 { 1 } else { 0 }
   }
+}
+
+internal spec fn is_most_frequent_first<C>(tallies: [Tally<C>]) -> Bool {
+  every i in 1..tallies.size { tallies[i - 1].count >= tallies[i].count }
 }
