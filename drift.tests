@@ -65,3 +65,9 @@ test "a monitor that could never have enough items is refused" {
   _ = Monitor.new(enough, Span { blocks: 2, block_size: 100 })
   _ = Monitor.new(enough, Span { blocks: Int.max_value(), block_size: Int.max_value() })
 }
+
+test "the defaults are those that README.md gives" {
+  expect Span {} == Span { blocks: 10, block_size: 1000 }
+  expect Thresholds {}
+    == Thresholds { min_items: 200, min_distance: 0.1, max_p_value: 0.01, min_expected: 5 }
+}

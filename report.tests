@@ -160,3 +160,34 @@ test "a stray item is judged by its own test, and not by the chi-square test" {
   expect report.verdict == :not_significant
   expect report.p_value.is_near(200.0 / 100_200.0 * 4.0 * 2.0 * 2.0, 1e-12)
 }
+
+test "a newcomer that's a tenth of the recent items is drift, and isn't pooled, at any size" {
+  reference_tenth = each(20, 1000, 1 << 30, (1 << 56) / 10)
+  recent_tenth = each(20, 1000, 1 << 30, (1 << 56) / 10)
+  tail = List.filled(each(0, 100), 1)
+  report = compared([0, 10 * reference_tenth - tail.size] + tail, [recent_tenth, 9 * recent_tenth])
+
+  expect report.has_drifted() and report.p_value < 0.001
+  expect report.movers.any(mover => mover.group == :category(0) and mover.p_value < 0.001)
+}
+
+// The tested claims in significance.stet would also fail here if a p-value were undefined.
+test "a table of extreme counts is judged the same both ways" {
+  sizes = [0, 1, 5, 1 << 27, (1 << 55) - 1, 1 << 55]
+  first = [each(sizes), each(sizes)]
+  second = [each(sizes), each(sizes)]
+  report = compared(first, second)
+  swapped = compared(second, first)
+  expect swapped.verdict == report.verdict and swapped.p_value.is_near(report.p_value, 1e-9)
+}
+
+test "a distance is rounded down to 15 places before it meets its threshold" {
+  expect compared([300, 0], [200, 100]).distance == 0.333_333_333_333_333
+  expect compared([300, 0], [200, 100], Thresholds { min_distance: 0.333_333_333_333_333 })
+    .has_drifted()
+
+  // One item makes the difference, among nearly 2^56.
+  tenth = (1 << 56) / 10
+  expect compared([10 * tenth, 0], [9 * tenth, tenth]).verdict == :drift
+  expect compared([10 * tenth, 0], [9 * tenth + 1, tenth - 1]).verdict == :not_large
+}

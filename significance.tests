@@ -74,3 +74,8 @@ test "the bound is never below Fisher's exact tail" {
     }
   }
 }
+
+test "rounding doesn't take the p-value of a near match past 1" {
+  parts = List.filled(each(20..60), counts(100, 100)) + [counts(100, 110)]
+  expect 0.999 < chi_square_test(parts) <= 1.0
+}
