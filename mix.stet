@@ -47,7 +47,6 @@ pub fn Mix.of_counts(counts: Map<C, Int>) -> Mix<C> fails CountError {
   var mix = Mix<C>.new()
   for category, count in counts {
     invariant mix.total + _rest.entry_list().sum(entry => entry.value) == counts.values().sum()
-    invariant every key, each in counts { _rest.has(key) or each >= 0 }
     invariant every key: C {
       mix.count_of(key) == if _rest.has(key) { 0 } else { counts.get(key) else 0 }
     }

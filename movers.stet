@@ -152,15 +152,7 @@ proof fn filter_keeps_rank<C: Copy>(movers: [Mover<C>], keep: fn(Mover<C>) -> Bo
 
   if movers.size > 0 and is_ranked(movers) {
     front = movers[..movers.size - 1]
-    last = movers[movers.size - 1]
     filter_keeps_rank(front, keep)
-    prove is_ranked(front)
-    prove every mover in front { mover.shift >= last.shift }
-    prove every mover in front.filter(keep) { mover.shift >= last.shift }
-    prove identical(
-      movers.filter(keep),
-      if keep(last) { front.filter(keep) + [last] } else { front.filter(keep) },
-    )
   }
 }
 

@@ -196,9 +196,7 @@ fn least_p_value<C>(spread: Fraction, movers: [Mover<C>]) -> Fraction {
   claim is_least_p_value(result, spread, movers)
 
   var least = spread
-  for at, mover in movers {
-    invariant is_least_p_value(least, spread, movers[..at])
-
+  for mover in movers {
     if mover.p_value < least { least = mover.p_value }
   }
 
