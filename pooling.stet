@@ -98,7 +98,8 @@ internal fn own_p_value(counts: Counts, totals: Counts, tests: Int) -> Fraction 
 
   claim never panics
   claim terminates
-  claim result == 1.0 or result >= split_chance(counts, totals) * F64(tests) * 4.0
+  spec bound = split_chance(counts, totals) * F64(tests) * 4.0
+  claim result == if 0.0 <= bound < 1.0 { bound } else { 1.0 }
 
   as_p_value(split_chance(counts, totals) * F64(tests) * 4.0)
 }
