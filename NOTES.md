@@ -6,6 +6,12 @@
 - **Whose sample size?** The threshold is applied to both the reference and the recent items.
 - **What rotates a block?** Either a count of items or the caller, who may have a timer. The package
   reads no clock.
+- **Should a `min_distance` such as `1.0 / 3.0` be met by exactly a third?** Today it isn't, since the
+  distance is rounded down to 15 places and that threshold has more. Rounding to the nearest would meet
+  it, but could declare drift just under a threshold, which the spec forbids.
+- **Is an approximate test enough for rule 7?** With hundreds of categories that are only just common,
+  a `max_p_value` below 0.001 has no margin left: 11 reports in a million were significant where 10
+  were allowed. A correction would change every p-value, so none is made.
 
 ## Rules that must always hold
 1. My recent counts add up exactly to the items in the live blocks.
@@ -19,7 +25,9 @@
 
 ## Other rules
 - A threshold that's met exactly is met. Distances, shares and shifts are rounded down to 15 decimal
-  places, so that this holds for counts of any size.
+  places, so that this holds for counts of any size (but see the question about a third).
+- Shifts are compared with each other before rounding, so exactly half counts as half when movers are
+  named.
 - If either mix is empty, the distance is 0, the p-value is 1 and there are no movers.
 - A change that's neither large nor significant has the verdict `:not_large`.
 - Among movers with equal shifts, a rise comes before a fall. Other ties, in any list, keep the order

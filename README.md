@@ -41,7 +41,7 @@ variant. Floats can't, so put them in buckets first. `stet run demo/main.stet` r
 
 | Call | What it does |
 |-|-|
-| `Mix.new()`, `Mix.of(items)`, `Mix.of_counts(map)` | Makes a mix. To keep a reference, save its `counts`, and pass them to `of_counts` later. |
+| `Mix.new()`, `Mix.of(items)`, `Mix.of_counts(map)` | Makes a mix. To keep a reference, save its `counts`, and pass them to `of_counts` later, which fails as `add` does. |
 | `mix.add(category, count = 1)` | Counts items. It fails for a negative count, or a total above 2^56. |
 | `mix.count_of(category)`, `mix.counts`, `mix.total` | Reads a mix. |
 | `Monitor.new(reference, span, thresholds)` | Starts watching. The last two have defaults. It fails if the reference or the span is too small ever to meet `min_items`. |
@@ -85,26 +85,46 @@ each other don't count as drift.
 
 ## What's proved
 
-These hold for calls that return. The proofs are checked with Int as the category.
+The proofs are checked with Text or Int as the category, and suppose that memory doesn't run out.
 
-- An item is counted once, in the newest block, and a rotation drops only the oldest block. The recent
-  counts, and their total, add up exactly to those of the live blocks.
-- Drift is declared exactly when both mixes have `min_items`, and the report's distance and p-value
-  meet their thresholds. That those two numbers are the right ones is only tested.
-- Working out the distance from the pooled counts always gives a number from 0 to 1, even with a
-  category that's missing from the reference.
-- Unless a mix is empty, the movers' counts add up to both totals, so pooling loses no item. Movers are
-  in order of their shift. Some are named as responsible exactly when there's drift. Which ones is only
-  tested.
-- The newcomers and disappearances are exactly the categories that only one mix has, each listed once
-  with its count.
+- **A report always comes back.** `compare` ends without a panic for any two mixes and thresholds, and
+  each distance, share and p-value in its report is from 0 to 1. So a category that's missing from the
+  reference can't give an infinite or undefined score. Nor can `summary` or a monitor's `new`, `add`,
+  `rotate` or `report` panic, unless its live blocks come to hold more than 2^56 items.
+- **Counts.** An item is counted once, in the newest block, and a rotation drops only the oldest block.
+  The recent counts, and their total, add up exactly to those of the live blocks. `Mix.add`,
+  `Mix.of_counts` and `Monitor.new` refuse just what the table of calls says, and a mix has the counts
+  that it was given.
+- **Pooling.** Unless a mix is empty, a category has a mover, with its own counts, exactly when it's
+  common by your `min_expected` or its own p-value meets your `max_p_value`. One pool has all the other
+  items, so none is lost.
+- **Distance.** Each share and shift is the exact one for the mover's counts, and the distance is half
+  the sum of the exact shifts. All are rounded down to 15 places.
+- **Verdict.** Drift is declared exactly when both mixes have `min_items`, and the distance and the
+  p-value meet your thresholds. Any other verdict gives a reason that's true.
+- **Significance.** The report's p-value is the least of the movers' own and the one from the
+  chi-square test. A mover's own allows for how many categories there are, and the chi-square test is
+  never given a group that's too rare for it. The proof stops at what the two tests work out.
+- **Who is named.** Movers are in order of their shift. Some are named exactly when there's drift, and
+  they're the ones that the rule for `responsible` picks with your thresholds, biggest first.
+- **Newcomers and disappearances** are exactly the categories that only one mix has, each listed once
+  with its count, most frequent first.
+- **Headlines.** Only the headline for `:drift` begins with "Drift", and those for `:too_few_items` and
+  `:too_sparse` begin with "Can't tell". That `summary` prints the right one is only tested.
 
-**Checked on every call:** each p-value and share is from 0 to 1, so a report can't hold an infinite or
-undefined one. The call would panic instead, and tests with counts up to 2^56 have found no way to
-cause that.
+**Only tested:**
+- What the two significance tests work out, since the prover can't follow `exp` or `ln`. They're
+  compared with mpmath, with Fisher's exact test, and with a plain version of the whole report under many
+  thresholds.
+- That the chi-square test is given every common group, and just half of `max_p_value`.
+- That neither test comes out undefined, with counts up to 2^56. If one did, its p-value would be
+  reported as 1, so it couldn't stop your pipeline or raise an alarm, but it could miss a drift.
+- The rate of false alarms, on random streams and by exact sums. The chi-square test is an
+  approximation: with hundreds of categories that are only just common, the rate comes close to a
+  `max_p_value` of 0.001, and may pass a stricter one.
+- That a flood of a rare or new category is significant, that a group that didn't move is never named,
+  the order of ties, and the text of the summary.
+- Speed. test/large.stet runs 20 million items (about 20 ns each), and a report on 1.2 million
+  categories (about half a second).
 
-**Only tested:** the p-values, against mpmath and Fisher's exact test; the rate of false alarms, on
-random streams and by exact sums (the chi-square test is an approximation); which categories are pooled;
-shares and shifts, against their definitions; the order of newcomers and disappearances;
-`Mix.of_counts`; the refusals of `Monitor.new`; and the summary. test/large.stet runs 20 million items
-(about 20 ns each), and a report on 1.2 million categories (about half a second).
+**Checked on every call:** that each setting is in its range. One that isn't panics where it's made.
