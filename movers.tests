@@ -33,6 +33,10 @@ test "a newcomer is named, and not the categories that it diluted" {
   expect blamed([2500, 2500, 2500, 2500, 0], [200, 200, 200, 200, 200]) == [:category(4)]
 }
 
+test "a category that takes over the whole stream is named, even if it was most of it before" {
+  expect blamed([850, 100, 50], [1000, 0, 0]) == [:category(0), :category(1), :category(2)]
+}
+
 test "a bigger shift that could be chance isn't named" {
   expect blamed([5000, 5000, 0], [74, 104, 22]) == [:category(2)]
 }
