@@ -88,6 +88,14 @@ test "scores are defined, and are the same whichever mix is the reference" (
   expect swapped.distance == report.distance and swapped.p_value.is_near(report.p_value, 1e-9)
 }
 
+test "with just two groups, one's rise is as significant as the other's fall" (
+  first: [u16; 2],
+  second: [u16; 2],
+) {
+  report = compared(first.map(n => Int(n)), second.map(n => Int(n)))
+  if report.movers is [rise, fall] { expect rise.p_value.is_near(fall.p_value, 1e-9) }
+}
+
 test "a mix never drifts from a multiple of itself" (counts: List<u16>, thresholds: Thresholds) {
   report = compared(counts.map(n => Int(n) * 7), counts.map(n => Int(n)), thresholds)
   expect not report.has_drifted() and report.distance == 0.0 and report.p_value == 1.0

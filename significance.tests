@@ -56,21 +56,29 @@ fn choose(n: Int, k: Int) -> F64 {
   if k < 0 or k > n { 0.0 } else { ways }
 }
 
-test "the bound is never below Fisher's exact tail" {
+fn fisher_tail(part: Counts, totals: Counts) -> F64 {
+  is_high = part.recent * totals.reference >= part.reference * totals.recent
+  var ways = 0.0
+  for other in 0..=totals.recent {
+    if other == part.recent or (other > part.recent) == is_high {
+      ways += choose(totals.recent, other) * choose(totals.reference, part.both() - other)
+    }
+  }
+
+  ways / choose(totals.both(), part.both())
+}
+
+// A bound that's too low raises false alarms, and one that's too high lets a culprit off. It may
+// lose half of the exact tail's digits, and a factor for the number of tables with these totals.
+test "the bound is never below Fisher's exact tail, nor far above it" {
   totals = counts(each(1, 2, 7, 30, 200), each(1, 3, 30))
+  tables = F64((totals.reference + 1) * (totals.recent + 1))
   for reference in 0..=totals.reference {
     for recent in 0..=totals.recent {
-      both = reference + recent
-      is_high = recent * totals.reference >= reference * totals.recent
-      var ways = 0.0
-      for other in 0..=totals.recent {
-        if other == recent or (other > recent) == is_high {
-          ways += choose(totals.recent, other) * choose(totals.reference, both - other)
-        }
-      }
-
-      exact = ways / choose(totals.both(), both)
-      expect split_chance(counts(reference, recent), totals) >= exact * (1.0 - 1e-9)
+      exact = fisher_tail(counts(reference, recent), totals)
+      bound = split_chance(counts(reference, recent), totals)
+      expect bound >= exact * (1.0 - 1e-9)
+      expect bound <= (exact * tables).sqrt()
     }
   }
 }
