@@ -34,7 +34,7 @@ test "a newcomer is named, and not the categories that it diluted" {
 }
 
 test "a category that takes over the whole stream is named, even if it was most of it before" {
-  expect blamed([850, 100, 50], [1000, 0, 0]) == [:category(0), :category(1), :category(2)]
+  expect blamed([850, 100, 50], [1000, 0, 0]) == [:category(0), :category(1)]
 }
 
 test "a bigger shift that could be chance isn't named" {

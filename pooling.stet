@@ -95,6 +95,7 @@ internal fn is_common(counts: Counts, totals: Counts, min_expected: Positive) ->
 // by 2 for the two directions, and by 2 since the chi-square test gets half of the false alarms.
 internal fn own_p_value(counts: Counts, totals: Counts, tests: Int) -> Fraction {
   require totals.reference > 0 and totals.recent > 0
+  require counts.reference <= totals.reference and counts.recent <= totals.recent
 
   claim never panics
   claim terminates
@@ -195,6 +196,8 @@ internal spec fn stands_alone(
   opaque
   totals.reference > 0
     and totals.recent > 0
+    and counts.reference <= totals.reference
+    and counts.recent <= totals.recent
     and (is_expected(counts, totals, min_expected)
       or own_p_value(counts, totals, tests) <= max_p_value)
 }

@@ -85,12 +85,20 @@ fn chi_square_tail(statistic: F64, degrees_of_freedom: Int) -> F64 {
 // theorems 1 and 4), so unlike the chi-square test it holds however few items are expected.
 internal fn split_chance(part: Counts, totals: Counts) -> F64 {
   require totals.reference > 0 and totals.recent > 0
+  require part.reference <= totals.reference and part.recent <= totals.recent
 
   claim never panics
   claim terminates
   tested claim 0.0 <= result <= 1.0
 
-  (-log_likelihood_ratio(part, totals)).exp()
+  // The bound is loose for a part that has most of the items. But a part is split this unevenly
+  // exactly when the rest are, the other way, so their bound holds for it too.
+  rest = Counts {
+    reference: totals.reference - part.reference,
+    recent: totals.recent - part.recent,
+  }
+
+  (-max(log_likelihood_ratio(part, totals), log_likelihood_ratio(rest, totals))).exp()
 }
 
 // How much better the part's own split explains its counts than the split of the totals does.

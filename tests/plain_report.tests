@@ -40,9 +40,13 @@ fn log_ratio(observed: F64, expected: F64) -> F64 {
   if observed == 0.0 { 0.0 } else { observed * (observed / expected).ln() }
 }
 
+fn Study.chernoff_bound(self, row: Row) -> F64 {
+  (-cells(row, @before.sum(), @after.sum()).sum(cell => log_ratio(cell.0, cell.1))).exp()
+}
+
 fn Study.own_p_value(self, row: Row) -> F64 {
-  exponent = cells(row, @before.sum(), @after.sum()).sum(cell => log_ratio(cell.0, cell.1))
-  two_sided = 2.0 * (-exponent).exp()
+  others = Row { ..row, before: @before.sum() - row.before, after: @after.sum() - row.after }
+  two_sided = 2.0 * min(@chernoff_bound(row), @chernoff_bound(others))
   min(1.0, two_sided * F64(@categories().size + 1) / 0.5)
 }
 
