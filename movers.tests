@@ -60,6 +60,14 @@ test "a change that's spread thinly names its biggest movers, and not a stray ne
   expect named.size == 60 and range_of(60).all(category => named.has(:category(category)))
 }
 
+// The first category is half of the stream, so 0.6% more or less of it is ordinary noise.
+test "a big category's noise doesn't take the blame for a change in the small ones" {
+  reference = [50_000] + List.filled(500, 100)
+  recent = [4940] + List.filled(255, 16) + List.filled(245, 4)
+  named = blamed(reference, recent)
+  expect named.size == 500 and not named.has(:category(0))
+}
+
 fn range_of(size: Size) -> List<Int> { List.filled_by(size, i => i) }
 
 test "nobody is named without drift" {
