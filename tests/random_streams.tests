@@ -76,6 +76,30 @@ test "a category that takes a fifth of a long-tailed stream is always caught, an
   }
 }
 
+// The first categories stay as they are, and the others rise or fall by `change` in turn. Nothing
+// can tell a small change from luck every time, so a steady one may be named in 1 report in 10.
+test "the categories that changed are blamed, and not the steady ones, whatever their sizes" {
+  set_time_limit(120s)
+  steady = each(List<F64>(), [1.0], [0.5, 0.3, 0.2], [0.6, 0.1, 0.001, 0.000_1])
+  (changed, change, recent_size) = each((20, 0.6, 400), (60, 0.7, 1000), (300, 0.6, 6000))
+  before = steady + List.filled(changed, 1.0 / F64(changed))
+  after = steady + List.filled_by(changed, i => {
+    (if i % 2 == 0 { 1.0 + change } else { 1.0 - change }) / F64(changed)
+  })
+
+  var rng = random.new(4), times_named = List.filled(before.size, 0)
+  reference = sample(edit rng, before, 100_000)
+  for _ in 0..200 {
+    report = compare(reference, sample(edit rng, after, recent_size))
+    expect report.responsible.any(mover => mover.group is :category(c) and c >= steady.size)
+    for mover in report.responsible {
+      if mover.group is :category(category) { times_named[category] += 1 }
+    }
+  }
+
+  for times in times_named[..steady.size] { expect times <= 20 }
+}
+
 // Sampling can't measure so small a rate, so this adds up the binomial chance of each count that
 // raises an alarm. The reference is large enough to stand for the true mix.
 test "a strict max_p_value is kept to for a category that's only just common" {
