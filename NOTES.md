@@ -19,7 +19,8 @@
    and always when they are.
 3. A category that my reference never saw doesn't give me an infinite or undefined score.
 4. Pooling loses none of my items, and doesn't hide a rare or new category that floods the stream.
-5. When I'm told of drift, I'm told who is responsible, and the biggest movers come first.
+5. When I'm told of drift, I'm told who is responsible, and the biggest movers come first. A category
+   isn't blamed, or let off, just for being big.
 6. Every newcomer and every disappearance is listed, and nothing else is called one.
 7. A stream that hasn't changed is called significant no more often than I allowed.
 

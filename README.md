@@ -72,9 +72,13 @@ variant. Floats can't, so put them in buckets first. `stet run demo/main.stet` r
   that's significant by itself is taken out of the pool.
 - `movers` has every group, biggest shift first. A group is `:category(c)` or `:pooled`.
 - `responsible` is empty without drift. With it, these are the movers that are significant by
-  themselves, and shifted by `min_distance` or at least half as far as the biggest of those. If the
-  change is spread too thinly for them to account for it, size alone decides. A group that
-  didn't move is never named.
+  themselves, and shifted by `min_distance` or at least half as far as the biggest of those. A group
+  that didn't move is never named.
+  - If the change is spread too thinly for them to account for it, the most *striking* of the other
+    movers takes the place of the biggest, and one that's a quarter as striking counts as significant.
+    How striking a mover is, is its squared shift over the sum of its two shares, so that a big
+    category's ordinary noise doesn't outweigh the small ones. Such a list is a guide, and a few on
+    it may be there by chance.
 - `newcomers` and `disappearances` list every category that only one mix has, most frequent first.
   A rare category may be on them by chance, so look at its count.
 
@@ -106,7 +110,8 @@ The proofs are checked with Text or Int as the category, and suppose that memory
   chi-square test. A mover's own allows for how many categories there are, and the chi-square test is
   never given a group that's too rare for it. The proof stops at what the two tests work out.
 - **Who is named.** Movers are in order of their shift. Some are named exactly when there's drift, and
-  they're the ones that the rule for `responsible` picks with your thresholds, biggest first.
+  they're the ones that the rule for `responsible` picks with your thresholds, biggest first. How
+  striking a mover is, and that the rule picks the categories that really changed, are only tested.
 - **Newcomers and disappearances** are exactly the categories that only one mix has, each listed once
   with its count, most frequent first.
 - **Headlines.** Only the headline for `:drift` begins with "Drift", and those for `:too_few_items` and

@@ -80,7 +80,7 @@ internal spec fn gap(counts: Counts, totals: Counts) -> Int {
 //
 // A change can also be spread so thinly that few of its movers are significant alone, or none. If
 // the chi-square test saw one (`is_spread`), and the significant movers add up to less than half of
-// the distance, then naming just them would mislead, so size alone decides.
+// the distance, then naming just them would mislead. So the striking ones are named instead.
 internal fn responsible<C: Copy>(
   movers: [Mover<C>],
   totals: Counts,
@@ -98,16 +98,67 @@ internal fn responsible<C: Copy>(
   // The shifts add up to twice the distance.
   significant = movers.filter(mover => mover.p_value <= max_p_value)
   is_unexplained = is_spread and 4 * total_shift(significant, totals) < total_shift(movers, totals)
-  suspects = if significant.is_empty() or is_unexplained { movers } else { significant[..] }
-  biggest = scaled_shift((suspects.first() else return []).counts, totals)
-  named = suspects.filter(mover => {
+  if significant.is_empty() or is_unexplained {
+    return striking(movers, totals, min_distance, max_p_value)
+  }
+
+  large(significant, totals, scaled_shift(significant[0].counts, totals), min_distance)
+}
+
+// Returns the movers to name for a thinly spread change. Size alone can't pick them, since a big
+// group's noise is more than a small one's whole share. So the most striking of those that aren't
+// significant sets the bar, and the others have to be at least a quarter as striking.
+fn striking<C: Copy>(
+  movers: [Mover<C>],
+  totals: Counts,
+  min_distance: Fraction,
+  max_p_value: Fraction,
+) -> List<Mover<C>> {
+  claim never panics
+  claim result.is_empty() == every mover in movers { mover.p_value <= max_p_value }
+  claim identical(result, to_blame_thinly(movers, totals, min_distance, max_p_value))
+
+  others = movers.filter(mover => mover.p_value > max_p_value)
+  leader = others.max_by(mover => strikingness(mover.counts, totals)) else return []
+  cutoff = strikingness(leader.counts, totals) / 4
+  suspects = movers.filter(
+    mover => mover.p_value <= max_p_value or strikingness(mover.counts, totals) >= cutoff
+  )
+  prove others.max_by(mover => strikingness(mover.counts, totals)) is some(l)
+    and identical(l, leader)
+  prove scaled_shift(leader.counts, totals) == gap(leader.counts, totals)
+  prove identical(
+    suspects,
+    movers.filter(
+      mover => mover.p_value <= max_p_value or strikingness(mover.counts, totals) >= cutoff
+    ),
+  )
+  large(suspects, totals, scaled_shift(leader.counts, totals), min_distance)
+}
+
+// Returns the suspects that shifted by min_distance, or by half of `bar`, which is a scaled shift.
+fn large<C: Copy>(
+  suspects: [Mover<C>],
+  totals: Counts,
+  bar: i128,
+  min_distance: Fraction,
+) -> List<Mover<C>> {
+  claim identical(result, suspects.filter(mover => is_large(mover, totals, bar, min_distance)))
+
+  suspects.filter(mover => {
     // A min_distance of 0 mustn't name a group that didn't move.
     shift = scaled_shift(mover.counts, totals)
-    2 * shift >= biggest or (shift > 0 and mover.shift >= min_distance)
+    2 * shift >= bar or (shift > 0 and mover.shift >= min_distance)
   })
+}
 
-  prove identical(named, suspects.filter(mover => is_large(mover, totals, biggest, min_distance)))
-  named
+// A group's squared shift over the sum of its two shares, multiplied by both totals. Chance moves a
+// share in proportion to its square root, so this doesn't favor a big group as the shift does.
+fn strikingness(counts: Counts, totals: Counts) -> i128 {
+  shift = scaled_shift(counts, totals)
+  if shift == 0 { return 0 }
+  shares = i128(counts.recent) * totals.reference + i128(counts.reference) * totals.recent
+  shift.mul_div(shift, shares, :floor) else panic("a shift is at most the sum of its shares")
 }
 
 // The movers that README.md says are responsible for a drift, in the order that they're given.
@@ -127,24 +178,50 @@ internal spec fn to_blame<C: Copy>(
   claim if is_ranked(movers) { is_ranked(result) }
 
   significant = movers.filter(mover => mover.p_value <= max_p_value)
-  proof filter_keeps_rank(movers, mover => mover.p_value <= max_p_value)
   twice_distance = movers.sum(mover => gap(mover.counts, totals))
   is_accounted_for = 4 * significant.sum(mover => gap(mover.counts, totals)) >= twice_distance
-  suspects = if significant.size > 0 and (is_accounted_for or not is_spread) {
-    significant
-  } else {
-    movers
+  if significant.size == 0 or (is_spread and not is_accounted_for) {
+    return to_blame_thinly(movers, totals, min_distance, max_p_value)
   }
 
-  if suspects.size == 0 { return [] }
-  biggest = gap(suspects[0].counts, totals)
-  proof filter_keeps_rank(suspects, mover => is_large(mover, totals, biggest, min_distance))
-  suspects.filter(mover => is_large(mover, totals, biggest, min_distance))
+  bar = gap(significant[0].counts, totals)
+  proof filter_keeps_rank(movers, mover => mover.p_value <= max_p_value)
+  proof filter_keeps_rank(significant, mover => is_large(mover, totals, bar, min_distance))
+  significant.filter(mover => is_large(mover, totals, bar, min_distance))
 }
 
-spec fn is_large<C>(mover: Mover<C>, totals: Counts, biggest: Int, min_distance: F64) -> Bool {
+spec fn to_blame_thinly<C: Copy>(
+  movers: [Mover<C>],
+  totals: Counts,
+  min_distance: F64,
+  max_p_value: F64,
+) -> [Mover<C>] {
+  opaque
+
+  claim every named in result {
+    any mover in movers { identical(named, mover) }
+  }
+
+  claim if is_ranked(movers) { is_ranked(result) }
+
+  others = movers.filter(mover => mover.p_value > max_p_value)
+  leader = others.max_by(mover => strikingness(mover.counts, totals)) else return []
+  cutoff = strikingness(leader.counts, totals) / 4
+  suspects = movers.filter(
+    mover => mover.p_value <= max_p_value or strikingness(mover.counts, totals) >= cutoff
+  )
+  bar = gap(leader.counts, totals)
+  proof filter_keeps_rank(
+    movers,
+    mover => mover.p_value <= max_p_value or strikingness(mover.counts, totals) >= cutoff,
+  )
+  proof filter_keeps_rank(suspects, mover => is_large(mover, totals, bar, min_distance))
+  suspects.filter(mover => is_large(mover, totals, bar, min_distance))
+}
+
+spec fn is_large<C>(mover: Mover<C>, totals: Counts, bar: Int, min_distance: F64) -> Bool {
   moved = gap(mover.counts, totals)
-  2 * moved >= biggest or (moved > 0 and mover.shift >= min_distance)
+  2 * moved >= bar or (moved > 0 and mover.shift >= min_distance)
 }
 
 proof fn filter_keeps_rank<C: Copy>(movers: [Mover<C>], keep: fn(Mover<C>) -> Bool) {

@@ -116,16 +116,29 @@ fn Study.verdict(self, groups: [Row]) -> Verdict {
   :drift
 }
 
+// The squared shift over the sum of the two shares.
+fn Study.strikingness(self, row: Row) -> Int {
+  @rise(row).pow(2) / (row.after * @before.sum() + row.before * @after.sum())
+}
+
 fn Study.responsible(self, groups: [Row]) -> List<Row> {
   if @verdict(groups) != :drift { return [] }
   significant = groups.filter(row => @is_significant(row))
   is_spread = @spread_p_value(groups) <= @thresholds.max_p_value
   is_explained = 4 * @moved(significant) >= @moved(groups)
-  suspects = if is_spread and not is_explained { groups } else { significant[..] }
-  biggest = suspects.map(row => @rise(row).abs()).max() else 0
+
+  var suspects = copy significant, bar = significant.map(row => @rise(row).abs()).max() else 0
+  if is_spread and not is_explained {
+    others = groups.filter(row => not @is_significant(row))
+    leader = others.sorted_by(row => -@strikingness(row))[0]
+    suspects =
+      groups.filter(row => @is_significant(row) or @strikingness(row) >= @strikingness(leader) / 4)
+    bar = @rise(leader).abs()
+  }
+
   suspects.filter(row => @rise(row) != 0).filter(row => {
     moved = @rise(row).abs()
-    F64(moved) / F64(@whole()) >= @thresholds.min_distance or 2 * moved >= biggest
+    F64(moved) / F64(@whole()) >= @thresholds.min_distance or 2 * moved >= bar
   })
 }
 
