@@ -120,6 +120,28 @@ test "a summary has no line for an empty list" {
     """
 }
 
+// The summary of a stream in which `category` has taken the place of DE.
+fn summary_with(category: Str) -> Text {
+  reference = Mix<Text>.of_counts(Map.of_pairs([("US", 5000), ("DE", 5000)]))
+  recent = Mix<Text>.of_counts(Map.of_pairs([("US", 500), (Text(category), 500)]))
+  compare(reference, recent, Thresholds {}).summary()
+}
+
+test "a summary quotes a category that couldn't be read as it is" {
+  (category, shown) = each(
+    ("", `""`),
+    ("DE ", `"DE "`),
+    ("DE\r", `"DE\u{d}"`),
+    ("\u{feff}DE", `"\u{feff}DE"`),
+    ("x\nNo drift", `"x\u{a}No drift"`),
+    ("(rare categories)", `"(rare categories)"`),
+    (`"DE"`, `"\"DE\""`),
+    ("Côte d'Ivoire", "Côte d'Ivoire"),
+  )
+
+  expect summary_with(category).lines()[2] == "  responsible: {shown}, DE"
+}
+
 test "each verdict has its own headline" {
   (reference, recent, first_line) = each(
     ([199, 0], [0, 199], "Can't tell (too few items): distance 100.0%, p < 0.0001"),
