@@ -1,3 +1,4 @@
+import unicode
 import ./helpers { mix_of }
 
 fn compared(
@@ -140,6 +141,29 @@ test "a summary quotes a category that couldn't be read as it is" {
   )
 
   expect summary_with(category).lines()[2] == "  responsible: {shown}, DE"
+}
+
+test "any category can be seen in each list of a summary, and can't add a line" (
+  gone: Text,
+  new: Text,
+) {
+  if gone == new { return }
+  report = compare(Mix.of(List.filled(200, gone)), Mix.of(List.filled(200, new)), Thresholds {})
+  [_, _, responsible, movers, newcomers, disappearances] = report.summary()
+      .split('\n')
+      .list() else {
+    panic("a category added a line")
+  }
+
+  new_name = newcomers.trim_prefix("  new: ").trim_suffix(" (200)")
+  gone_name = disappearances.trim_prefix("  gone: ").trim_suffix(" (200)")
+  expect responsible == "  responsible: {new_name}, {gone_name}"
+  expect movers == "  movers: {new_name} 0.0% -> 100.0%, {gone_name} 100.0% -> 0.0%"
+  expect new_name != gone_name
+  for name in [new_name, gone_name] {
+    expect not name.is_empty() and unicode.trim(name) == name
+    expect not name.char_list().any(c => c.is_unsafe_to_print())
+  }
 }
 
 test "each verdict has its own headline" {
