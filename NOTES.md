@@ -36,6 +36,9 @@
 - A full block rotates when the next item arrives, so a warm window that's only rotated by count
   holds more than `(blocks - 1) * block_size` items, and at most `blocks * block_size`.
 - `rotate` starts a new block even if the current one is empty.
+- A summary puts a category in quotes if it's empty, has a space at either end or a character that
+  can't be seen, begins with a quote, or reads like the pool's label. Unseen characters are written as
+  in `"DE\u{d}"`. A comma isn't a reason to quote, since tuples and records have them.
 - Adding a count of 0 doesn't make a category known.
 - A setting outside its range is the caller's mistake, and panics. `Positive.of`, `Fraction.of` and
   `Level.of` check a number that comes from outside.

@@ -1,4 +1,3 @@
-import unicode
 import ./helpers { mix_of }
 
 fn compared(

@@ -2,6 +2,8 @@
 
 part of report
 
+import unicode
+
 // Returns a few lines of text. Each list is cut to `max_listed` entries, and says how many it left
 // out.
 pub fn Report.summary<C: Shown>(self, max_listed: Positive = 5) -> Text {
@@ -47,13 +49,39 @@ fn mover_text<C: Shown>(mover: Mover<C>) -> Text {
 
 fn group_text<C: Shown>(group: Group<C>) -> Text {
   match group {
-    :category(category) => "{category}"
-    :pooled => "(rare categories)"
+    :category(category) => category_text(category)
+    :pooled => pool_label
   }
 }
 
+const pool_label = "(rare categories)"
+
+// A category comes from the stream, so its text can be anything. It's quoted and escaped if it
+// could be missed, be taken for another, or break the line.
+fn category_text<C: Shown>(category: C) -> Text {
+  text = "{category}"
+  is_plain = not text.is_empty()
+    and text.trim() == text
+    and not text.starts_with(`"`)
+    and text != pool_label
+    and text.char_list().all(is_visible)
+  if is_plain { return text }
+
+  var quoted = `"`
+  for c in text.chars {
+    if c is '"' | '\\' { quoted.push('\\') }
+    if is_visible(c) { quoted.push_char(c) } else { quoted.add("\\u\{{Int(c).hex(1)}}") }
+  }
+
+  quoted + `"`
+}
+
+fn is_visible(c: Char) -> Bool {
+  unicode.is_printable(c) and not unicode.is_default_ignorable(c)
+}
+
 fn tally_text<C: Shown>(tally: Tally<C>) -> Text {
-  "{tally.category} ({tally.count.with_commas()})"
+  "{category_text(tally.category)} ({tally.count.with_commas()})"
 }
 
 fn percent(fraction: Fraction) -> Text { "{(fraction * 100.0).to_fixed(1)}%" }
