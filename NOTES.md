@@ -1,6 +1,15 @@
 # Notes
 
 ## Open questions about the spec
+- **Should a report say "No drift" when nearly everything was pooled?** Changes inside the pool aren't
+  seen. If 98% of a stream is 4,900 rare categories and every one is renamed, the verdict is
+  `:not_large`, with a distance of 0. It's `:too_sparse` only if the pool has every item. Saying that
+  once the pool has, say, half would be safer, but a healthy long-tailed stream would never get an
+  all-clear.
+- **Must the same change be both large and significant?** Today each threshold is met by itself. With
+  150 even categories and 1,000 recent items, chance alone gives a distance of 17%. Two stray items
+  that a reference of a million never saw are then significant, so that's drift, and they're named.
+  Subtracting what chance adds would stop it, but the distance would no longer be the plain one.
 - **Which distance and which test?** The spec names neither. This uses total variation distance,
   which stays finite when a category is new, and tests that treat the reference as a sample too.
 - **Whose sample size?** The threshold is applied to both the reference and the recent items.
@@ -9,9 +18,10 @@
 - **Should a `min_distance` such as `1.0 / 3.0` be met by exactly a third?** Today it isn't, since the
   distance is rounded down to 15 places and that threshold has more. Rounding to the nearest would meet
   it, but could declare drift just under a threshold, which the spec forbids.
-- **Is an approximate test enough for rule 7?** With hundreds of categories that are only just common,
-  a `max_p_value` below 0.001 has no margin left: 11 reports in a million were significant where 10
-  were allowed. A correction would change every p-value, so none is made.
+- **Is an approximate test enough for rule 7?** With one big category and 1,900 that are only just
+  common, a `max_p_value` of 0.001 is kept to, but a stricter one isn't. False alarms were 1.1 times what
+  was allowed at 1e-4, 1.7 times at 1e-6 and 4 times at 1e-9. With 20 items expected of each, all of
+  those were kept to. A correction would change every p-value, so none is made.
 
 ## Rules that must always hold
 1. My recent counts add up exactly to the items in the live blocks.

@@ -75,17 +75,19 @@ variant. Floats can't, so put them in buckets first. `stet run demo/main.stet` r
   themselves, and shifted by `min_distance` or at least half as far as the biggest of those. A group
   that didn't move is never named.
   - If the change is spread too thinly for them to account for it, the most *striking* of the other
-    movers takes the place of the biggest, and one that's a quarter as striking counts as significant.
-    How striking a mover is, is its squared shift over the sum of its two shares, so that a big
-    category's ordinary noise doesn't outweigh the small ones. Such a list is a guide, and a few on
-    it may be there by chance.
+    movers takes the place of the biggest, and any that's at least a quarter as striking can be named
+    without being significant. "Striking" is measured by the squared shift over the sum of the two
+    shares, so that a big category's ordinary noise doesn't outweigh the small ones. Some on such a
+    list may be there by chance.
 - `newcomers` and `disappearances` list every category that only one mix has, most frequent first.
   A rare category may be on them by chance, so look at its count.
 
 The statistics assume that items are independent, so a bursty stream raises more false alarms, and so
 does asking for more reports. Chance adds to the distance too, when a small window is split among many
-categories. A larger window or `min_expected` lessens that. Rare categories that only trade places with
-each other don't count as drift.
+categories, and then a few stray newcomers can be enough for drift. A larger window or `min_expected`
+lessens that. Rare categories that only trade places with each other don't count as drift, even if
+they're most of the stream. So if the pool's share is large, "No drift" says little: look at
+`newcomers` and `disappearances`, or use a larger window.
 
 ## What's proved
 
@@ -106,9 +108,9 @@ The proofs are checked with Text or Int as the category, and suppose that memory
   the sum of the exact shifts. All are rounded down to 15 places.
 - **Verdict.** Drift is declared exactly when both mixes have `min_items`, and the distance and the
   p-value meet your thresholds. Any other verdict gives a reason that's true.
-- **Significance.** The report's p-value is the least of the movers' own and the one from the
-  chi-square test. A mover's own allows for how many categories there are, and the chi-square test is
-  never given a group that's too rare for it. The proof stops at what the two tests work out.
+- **Significance.** The report's p-value is never above a mover's own, which allows for how many
+  categories there are. The chi-square test is only given groups that both mixes would be expected to
+  have 5 items of. The proof stops at what the two tests work out.
 - **Who is named.** Movers are in order of their shift. Some are named exactly when there's drift, and
   they're the ones that the rule for `responsible` picks with your thresholds, biggest first. How
   striking a mover is, and that the rule picks the categories that really changed, are only tested.
@@ -121,12 +123,14 @@ The proofs are checked with Text or Int as the category, and suppose that memory
 - What the two significance tests work out, since the prover can't follow `exp` or `ln`. They're
   compared with mpmath, with Fisher's exact test, and with a plain version of the whole report under many
   thresholds.
-- That the chi-square test is given every common group, and just half of `max_p_value`.
+- That the chi-square test is given every common group and just half of `max_p_value`, and that its
+  answer reaches the report.
 - That neither test comes out undefined, with counts up to 2^56. If one did, its p-value would be
   reported as 1, so it couldn't stop your pipeline or raise an alarm, but it could miss a drift.
 - The rate of false alarms, on random streams and by exact sums. The chi-square test is an
   approximation: with hundreds of categories that are only just common, the rate comes close to a
-  `max_p_value` of 0.001, and may pass a stricter one.
+  `max_p_value` of 0.001, and passes a stricter one, by as much as 4 times at 1e-9. For those, raise
+  `min_expected` to 20.
 - That a flood of a rare or new category is significant, that a group that didn't move is never named,
   the order of ties, and the text of the summary.
 - Speed. test/large.stet runs 20 million items (about 20 ns each), and a report on 1.2 million
