@@ -10,18 +10,6 @@
   150 even categories and 1,000 recent items, chance alone gives a distance of 17%. Two stray items
   that a reference of a million never saw are then significant, so that's drift, and they're named.
   Subtracting what chance adds would stop it, but the distance would no longer be the plain one.
-- **Which distance and which test?** The spec names neither. This uses total variation distance,
-  which stays finite when a category is new, and tests that treat the reference as a sample too.
-- **Whose sample size?** The threshold is applied to both the reference and the recent items.
-- **What rotates a block?** Either a count of items or the caller, who may have a timer. The package
-  reads no clock.
-- **Should a `min_distance` such as `1.0 / 3.0` be met by exactly a third?** Today it isn't, since the
-  distance is rounded down to 15 places and that threshold has more. Rounding to the nearest would meet
-  it, but could declare drift just under a threshold, which the spec forbids.
-- **Is an approximate test enough for rule 7?** With one big category and 1,900 that are only just
-  common, a `max_p_value` of 0.001 is kept to, but a stricter one isn't. False alarms were 1.1 times what
-  was allowed at 1e-4, 1.7 times at 1e-6 and 4 times at 1e-9. With 20 items expected of each, all of
-  those were kept to. A correction would change every p-value, so none is made.
 
 ## Rules that must always hold
 1. My recent counts add up exactly to the items in the live blocks.
@@ -32,11 +20,16 @@
 5. When I'm told of drift, I'm told who is responsible, and the biggest movers come first. A category
    isn't blamed, or let off, just for being big.
 6. Every newcomer and every disappearance is listed, and nothing else is called one.
-7. A stream that hasn't changed is called significant no more often than I allowed.
+7. A stream that hasn't changed is called significant no more often than I allowed. The test is
+   approximate, so that has a limit for a `max_p_value` below 0.001. Measured with one big category and
+   1,900 that are only just common, false alarms were 1.1 times what I allowed at 1e-4, 1.7 times at
+   1e-6 and 4 times at 1e-9. With 20 items expected of each, all of those were kept to.
 
 ## Other rules
 - A threshold that's met exactly is met. Distances, shares and shifts are rounded down to 15 decimal
-  places, so that this holds for counts of any size (but see the question about a third).
+  places, so that this holds for counts of any size.
+- A threshold with more places than that is compared with the rounded number, so exactly a third
+  doesn't meet a `min_distance` of `1.0 / 3.0`.
 - Shifts are compared with each other before rounding, so exactly half counts as half when movers are
   named.
 - If either mix is empty, the distance is 0, the p-value is 1 and there are no movers.

@@ -238,6 +238,8 @@ test "a distance is rounded down to 15 places before it meets its threshold" {
   expect compared([300, 0], [200, 100]).distance == 0.333_333_333_333_333
   expect compared([300, 0], [200, 100], Thresholds { min_distance: 0.333_333_333_333_333 })
     .has_drifted()
+  expect compared([200, 100], [100, 200], Thresholds { min_distance: 1.0 / 3.0 }).verdict
+    == :not_large
 
   // One item makes the difference, among nearly 2^56.
   tenth = (1 << 56) / 10
