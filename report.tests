@@ -67,6 +67,16 @@ test "when every category is rare, the report says that it can't tell" {
   expect compared(ones, List.filled(500, 0) + ones).verdict == :too_sparse
 }
 
+test "a long tail that's all renamed gets no all-clear" {
+  reference = [2000] + List.filled(4900, 20)
+  renamed = compared(reference, [100] + List.filled(4900, 0) + List.filled(4900, 1))
+  expect renamed.summary().lines()[0]
+    == "Can't tell (too many items are new): distance 0.0%, p = 1.0000"
+
+  unchanged = compared(reference, [100] + List.filled(4900, 1))
+  expect unchanged.verdict == :not_large
+}
+
 test "an empty mix has too few items" {
   (reference, recent) = each((0, 0), (0, 500), (500, 0))
   report = compared([reference], [recent])
