@@ -67,6 +67,11 @@ internal fn compare<C: Key + Copy + Owned>(
       and result.distance >= thresholds.min_distance
       and result.p_value <= thresholds.max_p_value)
 
+  // Whatever was pooled, there's no all-clear for a stream that's largely new.
+  claim if result.verdict is :not_large | :not_significant and result.newcomers.size > 0 {
+    ratio(i128(new_items(reference, recent)), recent.total) < thresholds.min_distance
+  }
+
   claim has_true_verdict(result, thresholds)
   claim result.has_drifted() == (result.responsible.size > 0)
   claim lists_only_in(result.newcomers, recent, reference)
@@ -189,6 +194,14 @@ spec fn has_groups_of<C: Key + Copy + Owned>(
 
 spec fn counts_of<C: Key + Copy + Owned>(category: C, reference: Mix<C>, recent: Mix<C>) -> Counts {
   Counts { reference: reference.count_of(category), recent: recent.count_of(category) }
+}
+
+// How many of the recent items are of categories that the reference lacks.
+spec fn new_items<C: Key + Copy + Owned>(reference: Mix<C>, recent: Mix<C>) -> Int {
+  claim 0 <= result <= recent.total
+
+  recent.counts.entry_list()
+    .sum(entry => if reference.counts.has(entry.key) { 0 } else { entry.value })
 }
 
 fn least_p_value<C>(spread: Fraction, movers: [Mover<C>]) -> Fraction {
