@@ -1,11 +1,6 @@
 # Notes
 
 ## Open questions about the spec
-- **Should a report say "No drift" when nearly everything was pooled?** Changes inside the pool aren't
-  seen. If 98% of a stream is 4,900 rare categories and every one is renamed, the verdict is
-  `:not_large`, with a distance of 0. It's `:too_sparse` only if the pool has every item. Saying that
-  once the pool has, say, half would be safer, but a healthy long-tailed stream would never get an
-  all-clear.
 - **Must the same change be both large and significant?** Today each threshold is met by itself. With
   150 even categories and 1,000 recent items, chance alone gives a distance of 17%. Two stray items
   that a reference of a million never saw are then significant, so that's drift, and they're named.
@@ -24,16 +19,18 @@
    approximate, so that has a limit for a `max_p_value` below 0.001. Measured with one big category and
    1,900 that are only just common, false alarms were 1.1 times what I allowed at 1e-4, 1.7 times at
    1e-6 and 4 times at 1e-9. With 20 items expected of each, all of those were kept to.
+8. I'm never told "No drift" when there are newcomers and they hold at least `min_distance` of my
+   recent items.
 
 ## Other rules
 - A threshold that's met exactly is met. Distances, shares and shifts are rounded down to 15 decimal
   places, so that this holds for counts of any size.
 - A threshold with more places than that is compared with the rounded number, so exactly a third
-  doesn't meet a `min_distance` of `1.0 / 3.0`.
+  doesn't meet a `min_distance` of `1.0 / 3.0`, as a distance or as the `new_share` of rule 8.
 - Shifts are compared with each other before rounding, so exactly half counts as half when movers are
   named.
-- If either mix is empty, the distance is 0, the p-value is 1 and there are no movers.
-- A change that's neither large nor significant has the verdict `:not_large`.
+- If either mix is empty, the distance and `new_share` are 0, the p-value is 1 and there are no movers.
+- A change that's neither large nor significant is `:not_large`, and not `:not_significant`.
 - Among movers with equal shifts, a rise comes before a fall. Other ties, in any list, keep the order
   that the categories first appeared in, with the reference's first and the pool last.
 - A full block rotates when the next item arrives, so a warm window that's only rotated by count

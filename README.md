@@ -62,14 +62,26 @@ variant. Floats can't, so put them in buckets first. `stet run demo/main.stet` r
 
 ## Reading a report
 
-- `verdict` is `:drift`, or else says why not: `:too_few_items`, `:too_sparse` (every category was
-  pooled), `:not_large` or `:not_significant`. The first two mean "can't tell", and not "all is well".
+- `verdict` is the first of these that applies. "Can't tell" doesn't mean that all is well.
+
+  | Verdict | Headline | When |
+  |-|-|-|
+  | `:too_few_items` | Can't tell | A mix has fewer than `min_items`. |
+  | `:drift` | Drift | The distance and the p-value meet your thresholds. |
+  | `:too_sparse` | Can't tell | Every category was pooled. |
+  | `:too_many_new` | Can't tell | There's a newcomer, and `new_share` meets `min_distance`. |
+  | `:not_large` | No drift | The distance is below `min_distance`. |
+  | `:not_significant` | No drift | The p-value is above `max_p_value`. |
+
 - `distance` is the total variation distance after pooling, from 0 to 1: half the sum of the shifts
   in share.
 - `p_value` combines two tests, which each get half of `max_p_value`. A chi-square test on the common
   categories sees a change that's spread over many. A test of each category by itself (a bound on
   Fisher's exact test, with Bonferroni's correction) sees a flood of a rare or new one. A rare category
   that's significant by itself is taken out of the pool.
+- `new_share` is the share of the recent items that are in newcomers, pooled or not. A healthy stream
+  with a long tail gets `:too_many_new` too, if its reference is too small to have seen most of that
+  tail. The cure is a larger reference.
 - `movers` has every group, biggest shift first. A group is `:category(c)` or `:pooled`.
 - `responsible` is empty without drift. With it, these are the movers that are significant by
   themselves, and shifted by `min_distance` or at least half as far as the biggest of those. A group
@@ -86,8 +98,9 @@ The statistics assume that items are independent, so a bursty stream raises more
 does asking for more reports. Chance adds to the distance too, when a small window is split among many
 categories, and then a few stray newcomers can be enough for drift. A larger window or `min_expected`
 lessens that. Rare categories that only trade places with each other don't count as drift, even if
-they're most of the stream. So if the pool's share is large, "No drift" says little: look at
-`newcomers` and `disappearances`, or use a larger window.
+they're most of the stream. If enough of them are new, the verdict is `:too_many_new`, but a change
+among those that the reference has isn't seen. So if the pool's share is large, "No drift" says little:
+look at `disappearances`, or use a larger window.
 
 ## What's proved
 
@@ -107,7 +120,10 @@ The proofs are checked with Text or Int as the category, and suppose that memory
 - **Distance.** Each share and shift is the exact one for the mover's counts, and the distance is half
   the sum of the exact shifts. All are rounded down to 15 places.
 - **Verdict.** Drift is declared exactly when both mixes have `min_items`, and the distance and the
-  p-value meet your thresholds. Any other verdict gives a reason that's true.
+  p-value meet your thresholds. Any other verdict is the first in the table that applies.
+- **New items.** `new_share` is the exact share of the recent items that the reference has no category
+  for, rounded down to 15 places. If there are any, and it meets `min_distance`, the verdict is never
+  `:not_large` or `:not_significant`.
 - **Significance.** The report's p-value is never above a mover's own, which allows for how many
   categories there are. The chi-square test is only given groups that both mixes would be expected to
   have 5 items of. The proof stops at what the two tests work out.
@@ -116,8 +132,8 @@ The proofs are checked with Text or Int as the category, and suppose that memory
   striking a mover is, and that the rule picks the categories that really changed, are only tested.
 - **Newcomers and disappearances** are exactly the categories that only one mix has, each listed once
   with its count, most frequent first.
-- **Headlines.** Only the headline for `:drift` begins with "Drift", and those for `:too_few_items` and
-  `:too_sparse` begin with "Can't tell". That `summary` prints the right one is only tested.
+- **Headlines.** Only the headline for `:drift` begins with "Drift", and each of the others begins as
+  the table of verdicts says. That `summary` prints the right one is only tested.
 
 **Only tested:**
 - What the two significance tests work out, since the prover can't follow `exp` or `ln`. They're

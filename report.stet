@@ -9,7 +9,7 @@ import ./pooling {
   Group, category_count, is_common, is_expected, own_p_value, pool, side_by_side, stands_alone,
 }
 import ./significance { Counts, as_p_value, chi_square_test }
-import ./turnover { Tally, is_most_frequent_first, lists_only_in, only_in }
+import ./turnover { Tally, is_most_frequent_first, items_only_in, lists_only_in, only_in }
 
 // 0 would be met only by underflow, and 1 even by two identical mixes.
 pub type Level = F64 where 0.0 < it < 1.0
@@ -28,10 +28,11 @@ pub data Thresholds {
 // The first of these that applies.
 pub type Verdict =
   | too_few_items    // One of the mixes has fewer than min_items.
+  | drift            // The difference is large and significant.
   | too_sparse       // Every category was pooled, so there was nothing to compare.
+  | too_many_new     // There are newcomers, and new_share meets min_distance.
   | not_large        // The distance is below min_distance.
   | not_significant  // The distance is large, but could be chance.
-  | drift
 
 pub data Report<C> {
   verdict: Verdict,
@@ -41,6 +42,9 @@ pub data Report<C> {
   distance: Fraction,
   // The chance of a difference this striking if nothing had changed. It's 1 if either mix is empty.
   p_value: Fraction,
+  // The share of the recent items that are in newcomers, pooled or not. It's 0 if either mix is
+  // empty.
+  new_share: Fraction = 0.0,
   // Every group that was tested, biggest shift first. There are none if either mix is empty.
   movers: List<Mover<C>> = [],
   // The movers that account for the drift. There are some exactly when there's drift.
@@ -69,7 +73,7 @@ internal fn compare<C: Key + Copy + Owned>(
 
   // Whatever was pooled, there's no all-clear for a stream that's largely new.
   claim if result.verdict is :not_large | :not_significant and result.newcomers.size > 0 {
-    ratio(i128(new_items(reference, recent)), recent.total) < thresholds.min_distance
+    ratio(i128(items_only_in(recent, reference)), recent.total) < thresholds.min_distance
   }
 
   claim has_true_verdict(result, thresholds)
@@ -96,6 +100,12 @@ internal fn compare<C: Key + Copy + Owned>(
     )
   } else {
     result.distance == 0.0 and result.p_value == 1.0 and result.movers.is_empty()
+  }
+
+  claim if reference.total > 0 and recent.total > 0 {
+    is_ratio(result.new_share, items_only_in(recent, reference), recent.total)
+  } else {
+    result.new_share == 0.0
   }
 
   claim if reference.total > 0 and recent.total > 0 {
@@ -138,9 +148,9 @@ internal fn compare<C: Key + Copy + Owned>(
     ratio(total_shift(report.movers, totals), 2 * i128(totals.reference) * totals.recent)
   spread = spread_p_value(report.movers, totals, thresholds.min_expected)
   report.p_value = least_p_value(spread, report.movers)
+  report.new_share = ratio(report.newcomers.sum(tally => tally.count), totals.recent)
 
-  is_all_pooled = report.movers.all(mover => mover.group is :pooled)
-  report.verdict = judge(totals, report.distance, report.p_value, is_all_pooled, thresholds)
+  report.verdict = judge(report, thresholds)
   if report.has_drifted() {
     is_spread = spread <= thresholds.max_p_value
     report.responsible =
@@ -196,14 +206,6 @@ spec fn counts_of<C: Key + Copy + Owned>(category: C, reference: Mix<C>, recent:
   Counts { reference: reference.count_of(category), recent: recent.count_of(category) }
 }
 
-// How many of the recent items are of categories that the reference lacks.
-spec fn new_items<C: Key + Copy + Owned>(reference: Mix<C>, recent: Mix<C>) -> Int {
-  claim 0 <= result <= recent.total
-
-  recent.counts.entry_list()
-    .sum(entry => if reference.counts.has(entry.key) { 0 } else { entry.value })
-}
-
 fn least_p_value<C>(spread: Fraction, movers: [Mover<C>]) -> Fraction {
   claim never panics
   claim is_least_p_value(result, spread, movers)
@@ -229,26 +231,28 @@ spec fn has_true_verdict<C>(report: Report<C>, thresholds: Thresholds) -> Bool {
   is_all_pooled = every mover in report.movers { mover.group is :pooled }
   is_large = report.distance >= thresholds.min_distance
   is_significant = report.p_value <= thresholds.max_p_value
+  is_drift = is_large and is_significant
+  is_largely_new = report.newcomers.size > 0 and report.new_share >= thresholds.min_distance
+  can_tell = has_enough and not is_all_pooled and not is_largely_new
   match report.verdict {
     :too_few_items => not has_enough
-    :too_sparse => has_enough and is_all_pooled
-    :not_large => has_enough and not is_all_pooled and not is_large
-    :not_significant => has_enough and not is_all_pooled and is_large and not is_significant
-    :drift => has_enough and is_large and is_significant
+    :drift => has_enough and is_drift
+    :too_sparse => has_enough and not is_drift and is_all_pooled
+    :too_many_new => has_enough and not is_drift and not is_all_pooled and is_largely_new
+    :not_large => can_tell and not is_large
+    :not_significant => can_tell and is_large and not is_significant
   }
 }
 
-fn judge(
-  totals: Counts,
-  distance: Fraction,
-  p_value: Fraction,
-  is_all_pooled: Bool,
-  thresholds: Thresholds,
-) -> Verdict {
-  is_large = distance >= thresholds.min_distance
-  if min(totals.reference, totals.recent) < thresholds.min_items { return :too_few_items }
-  if is_large and p_value <= thresholds.max_p_value { return :drift }
-  if is_all_pooled { :too_sparse } else if is_large { :not_significant } else { :not_large }
+// Returns the verdict for a report whose numbers have been worked out.
+fn judge<C>(report: Report<C>, thresholds: Thresholds) -> Verdict {
+  Thresholds { min_items, min_distance, max_p_value, .. } = thresholds
+  is_large = report.distance >= min_distance
+  if min(report.totals.reference, report.totals.recent) < min_items { return :too_few_items }
+  if is_large and report.p_value <= max_p_value { return :drift }
+  if report.movers.all(mover => mover.group is :pooled) { return :too_sparse }
+  if not report.newcomers.is_empty() and report.new_share >= min_distance { return :too_many_new }
+  if is_large { :not_significant } else { :not_large }
 }
 
 // With fewer items than this expected in a group, the chi-square test's p-values are too small.

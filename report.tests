@@ -48,7 +48,7 @@ test "mixes with nothing in common are as far apart as can be" {
 
 test "one item of a new category isn't significant, whatever distance is asked for" {
   report = compared([5000, 5000], [500, 499, 1], Thresholds { min_distance: 0.0 })
-  expect report.verdict == :not_significant
+  expect report.verdict == :too_many_new and report.p_value > 0.01
 }
 
 test "a long tail that collapses into one new category is drift" {
@@ -70,17 +70,45 @@ test "when every category is rare, the report says that it can't tell" {
 test "a long tail that's all renamed gets no all-clear" {
   reference = [2000] + List.filled(4900, 20)
   renamed = compared(reference, [100] + List.filled(4900, 0) + List.filled(4900, 1))
+  expect renamed.verdict == :too_many_new and renamed.new_share == 0.98
   expect renamed.summary().lines()[0]
     == "Can't tell (too many items are new): distance 0.0%, p = 1.0000"
 
   unchanged = compared(reference, [100] + List.filled(4900, 1))
-  expect unchanged.verdict == :not_large
+  expect unchanged.verdict == :not_large and unchanged.new_share == 0.0
+}
+
+test "newcomers that hold exactly min_distance of the recent items are too many" {
+  reference = [90_000] + List.filled(1000, 10)
+  tenth = compared(reference, [900] + List.filled(1000, 0) + List.filled(100, 1))
+  expect tenth.verdict == :too_many_new and tenth.new_share == 0.1 and tenth.responsible.is_empty()
+
+  fewer = compared(reference, [900, 1] + List.filled(999, 0) + List.filled(99, 1))
+  expect fewer.verdict == :not_large and fewer.new_share == 0.099
+}
+
+test "new_share is rounded down before it meets the caller's min_distance" {
+  (min_distance, verdict) =
+    each((0.333_333_333_333_333, Verdict.too_many_new), (1.0 / 3.0, Verdict.not_large))
+  reference = [200] + List.filled(100, 1)
+  recent = [200] + List.filled(100, 0) + List.filled(100, 1)
+  report = compared(reference, recent, Thresholds { min_distance })
+  expect report.verdict == verdict and report.new_share == 0.333_333_333_333_333
+}
+
+test "with a min_distance of 0, it takes a newcomer to be too many, however small its share" {
+  any_distance = Thresholds { min_distance: 0.0 }
+  expect compared([500, 500], [500, 500], any_distance).verdict == :not_significant
+
+  report = compared([1 << 55], [1 << 55, 1], any_distance)
+  expect report.verdict == :too_many_new and report.new_share == 0.0
 }
 
 test "an empty mix has too few items" {
   (reference, recent) = each((0, 0), (0, 500), (500, 0))
   report = compared([reference], [recent])
   expect report.verdict == :too_few_items and report.distance == 0.0 and report.p_value == 1.0
+  expect report.new_share == 0.0
 }
 
 // Eight of these still fit in a mix.
@@ -220,7 +248,7 @@ test "the caller's max_p_value decides whether a rare category leaves the pool" 
 // The chi-square test would give this a p-value of 0.004, and call it drift.
 test "a stray item is judged by its own test, and not by the chi-square test" {
   report = compared([50_000, 50_000, 0], [100, 99, 1], Thresholds { min_distance: 0.0 })
-  expect report.verdict == :not_significant
+  expect report.verdict == :too_many_new
   expect report.p_value.is_near(200.0 / 100_200.0 * 4.0 * 2.0 * 2.0, 1e-12)
 }
 

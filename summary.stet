@@ -24,6 +24,7 @@ pub fn Report.summary<C: Shown>(self, max_listed: Positive = 5) -> Text {
 table headline(verdict: Verdict) -> Str {
   :too_few_items   => "Can't tell (too few items)"
   :too_sparse      => "Can't tell (every category is too rare)"
+  :too_many_new    => "Can't tell (too many items are new)"
   :not_large       => "No drift (not large)"
   :not_significant => "No drift (not significant)"
   :drift           => "Drift"
@@ -33,7 +34,8 @@ table headline(verdict: Verdict) -> Str {
 claim every verdict: Verdict {
   headline(verdict).starts_with("Drift") == (verdict is :drift)
     and headline(verdict).starts_with("No drift") == (verdict is :not_large | :not_significant)
-    and headline(verdict).starts_with("Can't tell") == (verdict is :too_few_items | :too_sparse)
+    and headline(verdict).starts_with("Can't tell")
+      == (verdict is :too_few_items | :too_sparse | :too_many_new)
 }
 
 fn list_line<T>(label: Str, items: [T], max_listed: Positive, text_of: fn(T) -> Text) -> Text {

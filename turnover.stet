@@ -10,6 +10,7 @@ internal fn only_in<C: Key + Copy + Owned>(mix: Mix<C>, other: Mix<C>) -> List<T
   claim never panics
   claim lists_only_in(result, mix, other)
   claim is_most_frequent_first(result)
+  claim result.sum(tally => tally.count) == items_only_in(mix, other)
 
   var tallies = List<Tally<C>>()
   for category, count in mix.counts {
@@ -29,6 +30,13 @@ internal spec fn lists_only_in<C: Key + Copy + Owned>(
     tallies.count(tally => tally.category == category)
       == if mix.count_of(category) > 0 and other.count_of(category) == 0 { 1 } else { 0 }
   }
+}
+
+// How many of the items of `mix` are in categories that `other` lacks.
+internal spec fn items_only_in<C: Key + Copy + Owned>(mix: Mix<C>, other: Mix<C>) -> Int {
+  claim 0 <= result <= mix.total
+
+  mix.counts.entry_list().sum(entry => if other.counts.has(entry.key) { 0 } else { entry.value })
 }
 
 internal spec fn is_most_frequent_first<C>(tallies: [Tally<C>]) -> Bool {

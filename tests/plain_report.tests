@@ -108,12 +108,17 @@ fn Study.p_value(self, groups: [Row]) -> F64 {
   min(@spread_p_value(groups), groups.map(row => @own_p_value(row)).min() else 1.0)
 }
 
+fn Study.new_share(self) -> F64 {
+  F64(@categories().filter(row => row.before == 0).sum(row => row.after)) / F64(@after.sum())
+}
+
 fn Study.verdict(self, groups: [Row]) -> Verdict {
   if min(@before.sum(), @after.sum()) < @thresholds.min_items { return :too_few_items }
+  is_large = @distance(groups) >= @thresholds.min_distance
+  if is_large and @p_value(groups) <= @thresholds.max_p_value { return :drift }
   if groups.all(row => row.group is :pooled) { return :too_sparse }
-  if @distance(groups) < @thresholds.min_distance { return :not_large }
-  if @p_value(groups) > @thresholds.max_p_value { return :not_significant }
-  :drift
+  if @new_share() > 0.0 and @new_share() >= @thresholds.min_distance { return :too_many_new }
+  if is_large { :not_significant } else { :not_large }
 }
 
 // The squared shift over the sum of the two shares.
@@ -192,6 +197,7 @@ test "a report is the one that the plain version works out" (seed: u32) {
 
     expect is_close(report.distance, study.distance(groups))
     expect is_close(report.p_value, study.p_value(groups))
+    expect is_close(report.new_share, study.new_share())
     expect report.verdict == study.verdict(groups)
     expect report.responsible.map(mover => mover.group)
       == study.responsible(groups).map(row => row.group)
