@@ -104,6 +104,19 @@ test "with a min_distance of 0, it takes a newcomer to be too many, however smal
   expect report.verdict == :too_many_new and report.new_share == 0.0
 }
 
+// Half of 1,000 even stores get `fewer` recent items each and half get `more`, beside one newcomer.
+fn stores(fewer: Int, more: Int, new: Int) -> Report<Int> {
+  compared(List.filled(1000, 1000), List.filled(500, fewer) + List.filled(500, more) + [new])
+}
+
+test "a few new items don't turn a distance that's mostly chance into drift" {
+  expect stores(7, 13, 0).verdict == :not_significant
+
+  report = stores(7, 13, 20)
+  expect report.summary().starts_with("Can't tell (too much of the distance may be chance): ")
+  expect report.responsible.is_empty()
+}
+
 test "an empty mix has too few items" {
   (reference, recent) = each((0, 0), (0, 500), (500, 0))
   report = compared([reference], [recent])
