@@ -76,6 +76,32 @@ test "a category that takes a fifth of a long-tailed stream is always caught, an
   }
 }
 
+// In each shape, chance alone gives a distance near min_distance or above it. What chance adds can
+// only be estimated, so 1 report in 20 may still be drift.
+test "a change that's far below min_distance isn't drift, however noisy the other categories" {
+  set_time_limit(120s)
+  (weights, reference_size, recent_size) = each(
+    (even(150), 200_000, 1000),
+    (even(500), 200_000, 4000),
+    (even(300), 4000, 4000),
+    (even(300), 3000, 20_000),
+    (long_tail(100), 200_000, 1000),
+  )
+
+  culprit = each(weights.size - 1, weights.size)  // These are known and new.
+  var rng = random.new(5), alarms = 0
+  for _ in 0..5 {
+    reference = sample(edit rng, weights, reference_size)
+    for _ in 0..20 {
+      var recent = sample(edit rng, weights, recent_size)
+      recent.add(culprit, recent_size / 100)
+      if compare(reference, recent).has_drifted() { alarms += 1 }
+    }
+  }
+
+  expect alarms <= 5
+}
+
 // The first categories stay as they are, and the others rise or fall by `change` in turn. Nothing
 // can tell a small change from luck every time, so a steady one may be named in 1 report in 10.
 test "the categories that changed are blamed, and not the steady ones, whatever their sizes" {
