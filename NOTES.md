@@ -1,15 +1,12 @@
 # Notes
 
 ## Open questions about the spec
-- **Must the same change be both large and significant?** Today each threshold is met by itself. With
-  150 even categories and 1,000 recent items, chance alone gives a distance of 17%. Two stray items
-  that a reference of a million never saw are then significant, so that's drift, and they're named.
-  Subtracting what chance adds would stop it, but the distance would no longer be the plain one.
+None.
 
 ## Rules that must always hold
 1. My recent counts add up exactly to the items in the live blocks.
-2. I'm told of drift only when the sample size, distance and significance thresholds are all met,
-   and always when they are.
+2. I'm told of drift exactly when both mixes have enough items, the difference is significant, and the
+   distance meets my threshold and passes one of README.md's two checks against chance.
 3. A category that my reference never saw doesn't give me an infinite or undefined score.
 4. Pooling loses none of my items, and doesn't hide a rare or new category that floods the stream.
 5. When I'm told of drift, I'm told who is responsible, and the biggest movers come first. A category
@@ -21,6 +18,7 @@
    1e-6 and 4 times at 1e-9. With 20 items expected of each, all of those were kept to.
 8. I'm never told "No drift" when there are newcomers and they hold at least `min_distance` of my
    recent items.
+9. `new_share` and `chance_distance` are never infinite, undefined or negative.
 
 ## Other rules
 - A threshold that's met exactly is met. Distances, shares and shifts are rounded down to 15 decimal
@@ -28,8 +26,10 @@
 - A threshold with more places than that is compared with the rounded number, so exactly a third
   doesn't meet a `min_distance` of `1.0 / 3.0`, as a distance or as the `new_share` of rule 8.
 - Shifts are compared with each other before rounding, so exactly half counts as half when movers are
-  named.
-- If either mix is empty, the distance and `new_share` are 0, the p-value is 1 and there are no movers.
+  named. Significant rises, or falls, are added up before rounding too, and the pool's counts like any
+  other mover's. If there are none they add up to 0, so a `min_distance` of 0 never gives `:too_noisy`.
+- If either mix is empty, the distance, `chance_distance` and `new_share` are 0, the p-value is 1 and
+  there are no movers.
 - A change that's neither large nor significant is `:not_large`, and not `:not_significant`.
 - Among movers with equal shifts, a rise comes before a fall. Other ties, in any list, keep the order
   that the categories first appeared in, with the reference's first and the pool last.

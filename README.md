@@ -67,14 +67,24 @@ variant. Floats can't, so put them in buckets first. `stet run demo/main.stet` r
   | Verdict | Headline | When |
   |-|-|-|
   | `:too_few_items` | Can't tell | A mix has fewer than `min_items`. |
-  | `:drift` | Drift | The distance and the p-value meet your thresholds. |
+  | `:drift` | Drift | The distance and the p-value meet your thresholds, and the distance passes a check against chance. |
   | `:too_sparse` | Can't tell | Every category was pooled. |
   | `:too_many_new` | Can't tell | There's a newcomer, and `new_share` meets `min_distance`. |
+  | `:too_noisy` | Can't tell | The distance and the p-value meet your thresholds, but the distance passes neither check. |
   | `:not_large` | No drift | The distance is below `min_distance`. |
   | `:not_significant` | No drift | The p-value is above `max_p_value`. |
 
 - `distance` is the total variation distance after pooling, from 0 to 1: half the sum of the shifts
   in share.
+- `chance_distance` is about what the distance would be by chance alone: half the sum, over the movers,
+  of √(2/π × s × (1 − s) × (1/n + 1/m)), where n and m are the two totals and s is the mover's share of
+  both mixes together. Drift needs one of two *checks against chance*:
+  - Among the movers that are significant by themselves, the rises, or the falls, add up to at least
+    `min_distance`.
+  - distance² ≥ min_distance² + chance_distance².
+
+  This is an estimate, which can err either way near the threshold: a real change may be `:too_noisy`,
+  and a smaller one may be drift. More items help.
 - `p_value` combines two tests, which each get half of `max_p_value`. A chi-square test on the common
   categories sees a change that's spread over many. A test of each category by itself (a bound on
   Fisher's exact test, with Bonferroni's correction) sees a flood of a rare or new one. A rare category
@@ -96,20 +106,21 @@ variant. Floats can't, so put them in buckets first. `stet run demo/main.stet` r
 
 The statistics assume that items are independent, so a bursty stream raises more false alarms, and so
 does asking for more reports. Chance adds to the distance too, when a small window is split among many
-categories, and then a few stray newcomers can be enough for drift. A larger window or `min_expected`
-lessens that. Rare categories that only trade places with each other don't count as drift, even if
-they're most of the stream. If enough of them are new, the verdict is `:too_many_new`, but a change
-among those that the reference has isn't seen. So if the pool's share is large, "No drift" says little:
-look at `disappearances`, or use a larger window.
+categories, and then a few stray newcomers can be enough for `:too_noisy`. A larger window or
+`min_expected` lessens that. Rare categories that only trade places with each other don't count as
+drift, even if they're most of the stream. If enough of them are new, the verdict is `:too_many_new`,
+but a change among those that the reference has isn't seen. So if the pool's share is large, "No drift"
+says little: look at `disappearances`, or use a larger window.
 
 ## What's proved
 
 The proofs are checked with Text or Int as the category, and suppose that memory doesn't run out.
 
 - **A report always comes back.** `compare` ends without a panic for any two mixes and thresholds, and
-  each distance, share and p-value in its report is from 0 to 1. So a category that's missing from the
-  reference can't give an infinite or undefined score. Nor can `summary` or a monitor's `new`, `add`,
-  `rotate` or `report` panic, unless its live blocks come to hold more than 2^56 items.
+  each distance, share and p-value in its report is from 0 to 1, but for `chance_distance`, which is
+  finite and not negative. So a category that's missing from the reference can't give an infinite or
+  undefined score. Nor can `summary` or a monitor's `new`, `add`, `rotate` or `report` panic, unless its
+  live blocks come to hold more than 2^56 items.
 - **Counts.** An item is counted once, in the newest block, and a rotation drops only the oldest block.
   The recent counts, and their total, add up exactly to those of the live blocks. `Mix.add`,
   `Mix.of_counts` and `Monitor.new` refuse just what the table of calls says, and a mix has the counts
@@ -119,8 +130,10 @@ The proofs are checked with Text or Int as the category, and suppose that memory
   items, so none is lost.
 - **Distance.** Each share and shift is the exact one for the mover's counts, and the distance is half
   the sum of the exact shifts. All are rounded down to 15 places.
-- **Verdict.** Drift is declared exactly when both mixes have `min_items`, and the distance and the
-  p-value meet your thresholds. Any other verdict is the first in the table that applies.
+- **Verdict.** Drift is declared exactly when both mixes have `min_items`, the distance and the p-value
+  meet your thresholds, and the distance passes a check against chance. The second check is worked out
+  in floats, from the report's own `chance_distance`. Any other verdict is the first in the table that
+  applies.
 - **New items.** `new_share` is the exact share of the recent items that the reference has no category
   for, rounded down to 15 places. If there are any, and it meets `min_distance`, the verdict is never
   `:not_large` or `:not_significant`.
@@ -143,6 +156,8 @@ The proofs are checked with Text or Int as the category, and suppose that memory
   answer reaches the report.
 - That neither test comes out undefined, with counts up to 2^56. If one did, its p-value would be
   reported as 1, so it couldn't stop your pipeline or raise an alarm, but it could miss a drift.
+- That `chance_distance` follows its formula, and that a change far below `min_distance` is seldom
+  drift in a noisy stream.
 - The rate of false alarms, on random streams and by exact sums. The chi-square test is an
   approximation: with hundreds of categories that are only just common, the rate comes close to a
   `max_p_value` of 0.001, and passes a stricter one, by as much as 4 times at 1e-9. For those, raise

@@ -19,6 +19,7 @@ pub type Span = window.Span
 pub type Thresholds = report.Thresholds
 pub type Positive = numbers.Positive
 pub type Fraction = numbers.Fraction
+pub type NonNegative = numbers.NonNegative
 pub type Level = report.Level
 
 pub type Report<C> = report.Report<C>

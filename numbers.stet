@@ -5,6 +5,9 @@ pub type Positive = Int where it >= 1
 // This rules out NaN and the infinities too.
 pub type Fraction = F64 where 0.0 <= it <= 1.0
 
+// So does this.
+pub type NonNegative = F64 where 0.0 <= it <= F64.max_value()
+
 // Fractions are worked out to 15 decimal places, the most that every F64 keeps apart.
 const steps = 1_000_000_000_000_000
 
@@ -26,4 +29,9 @@ internal spec fn is_ratio(value: F64, part: Int, whole: Int) -> Bool {
   whole > 0
     and 0 <= part * 1_000_000_000_000_000 / whole <= 1_000_000_000_000_000
     and identical(value, F64(part * 1_000_000_000_000_000 / whole) / 1e15)
+}
+
+// Whether part / whole, rounded down to 15 decimal places, is at least `threshold`.
+internal spec fn ratio_meets(part: Int, whole: Int, threshold: F64) -> Bool {
+  any value: F64 { is_ratio(value, part, whole) and value >= threshold }
 }

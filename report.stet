@@ -2,9 +2,10 @@
 
 part summary
 
+import ./chance { chance_distance, is_significantly_large, significant_movers_reach }
 import ./mix { Mix }
 import ./movers { Mover, gap, is_measured, is_ranked, rank, responsible, to_blame, total_shift }
-import ./numbers { Fraction, Positive, is_ratio, ratio }
+import ./numbers { Fraction, NonNegative, Positive, is_ratio, ratio }
 import ./pooling {
   Group, category_count, is_common, is_expected, own_p_value, pool, side_by_side, stands_alone,
 }
@@ -28,9 +29,10 @@ pub data Thresholds {
 // The first of these that applies.
 pub type Verdict =
   | too_few_items    // One of the mixes has fewer than min_items.
-  | drift            // The difference is large and significant.
+  | drift            // The difference is significant, and large even allowing for chance.
   | too_sparse       // Every category was pooled, so there was nothing to compare.
   | too_many_new     // There are newcomers, and new_share meets min_distance.
+  | too_noisy        // The difference is significant, but too much of the distance may be chance.
   | not_large        // The distance is below min_distance.
   | not_significant  // The distance is large, but could be chance.
 
@@ -40,6 +42,8 @@ pub data Report<C> {
   // The total variation distance after pooling, which is the share of the recent items that would
   // have to change category to match the reference. It's 0 if either mix is empty.
   distance: Fraction,
+  // About what the distance would be by chance alone. It's 0 if either mix is empty.
+  chance_distance: NonNegative = 0.0,
   // The chance of a difference this striking if nothing had changed. It's 1 if either mix is empty.
   p_value: Fraction,
   // The share of the recent items that are in newcomers, pooled or not. It's 0 if either mix is
@@ -69,7 +73,8 @@ internal fn compare<C: Key + Copy + Owned>(
     == (reference.total >= thresholds.min_items
       and recent.total >= thresholds.min_items
       and result.distance >= thresholds.min_distance
-      and result.p_value <= thresholds.max_p_value)
+      and result.p_value <= thresholds.max_p_value
+      and is_beyond_chance(result, thresholds))
 
   // Whatever was pooled, there's no all-clear for a stream that's largely new.
   claim if result.verdict is :not_large | :not_significant and result.newcomers.size > 0 {
@@ -104,8 +109,9 @@ internal fn compare<C: Key + Copy + Owned>(
 
   claim if reference.total > 0 and recent.total > 0 {
     is_ratio(result.new_share, items_only_in(recent, reference), recent.total)
+      and identical(result.chance_distance, chance_distance(result.movers, result.totals))
   } else {
-    result.new_share == 0.0
+    result.new_share == 0.0 and result.chance_distance == 0.0
   }
 
   claim if reference.total > 0 and recent.total > 0 {
@@ -146,6 +152,7 @@ internal fn compare<C: Key + Copy + Owned>(
   report.movers = movers_between(reference, recent, thresholds)
   report.distance =
     ratio(total_shift(report.movers, totals), 2 * i128(totals.reference) * totals.recent)
+  report.chance_distance = chance_distance(report.movers, totals)
   spread = spread_p_value(report.movers, totals, thresholds.min_expected)
   report.p_value = least_p_value(spread, report.movers)
   report.new_share = ratio(report.newcomers.sum(tally => tally.count), totals.recent)
@@ -231,7 +238,7 @@ spec fn has_true_verdict<C>(report: Report<C>, thresholds: Thresholds) -> Bool {
   is_all_pooled = every mover in report.movers { mover.group is :pooled }
   is_large = report.distance >= thresholds.min_distance
   is_significant = report.p_value <= thresholds.max_p_value
-  is_drift = is_large and is_significant
+  is_drift = is_large and is_significant and is_beyond_chance(report, thresholds)
   is_largely_new = report.newcomers.size > 0 and report.new_share >= thresholds.min_distance
   can_tell = has_enough and not is_all_pooled and not is_largely_new
   match report.verdict {
@@ -239,21 +246,43 @@ spec fn has_true_verdict<C>(report: Report<C>, thresholds: Thresholds) -> Bool {
     :drift => has_enough and is_drift
     :too_sparse => has_enough and not is_drift and is_all_pooled
     :too_many_new => has_enough and not is_drift and not is_all_pooled and is_largely_new
+    :too_noisy => can_tell and is_large and is_significant and not is_drift
     :not_large => can_tell and not is_large
     :not_significant => can_tell and is_large and not is_significant
   }
 }
 
+// Whether the distance passes either of README.md's two checks against chance.
+spec fn is_beyond_chance<C>(report: Report<C>, thresholds: Thresholds) -> Bool {
+  significant_movers_reach(
+    report.movers, report.totals, thresholds.min_distance, thresholds.max_p_value,
+  )
+    or report.distance * report.distance - thresholds.min_distance * thresholds.min_distance
+      >= report.chance_distance * report.chance_distance
+}
+
 // Returns the verdict for a report whose numbers have been worked out.
 fn judge<C>(report: Report<C>, thresholds: Thresholds) -> Verdict {
+  proved require report.movers.sum(mover => mover.counts.reference) == report.totals.reference
+  proved require report.movers.sum(mover => mover.counts.recent) == report.totals.recent
+
   Thresholds { min_items, min_distance, max_p_value, .. } = thresholds
-  is_large = report.distance >= min_distance
   if min(report.totals.reference, report.totals.recent) < min_items { return :too_few_items }
-  if is_large and report.p_value <= max_p_value { return :drift }
+
+  is_large = report.distance >= min_distance
+  is_significant = report.p_value <= max_p_value
+
+  // Adding the squares instead would round a tiny chance_distance away.
+  outweighs_chance = square(report.distance) - square(min_distance)
+      >= square(report.chance_distance)
+    or is_significantly_large(report.movers, report.totals, min_distance, max_p_value)
+  if is_large and is_significant and outweighs_chance { return :drift }
   if report.movers.all(mover => mover.group is :pooled) { return :too_sparse }
   if not report.newcomers.is_empty() and report.new_share >= min_distance { return :too_many_new }
-  if is_large { :not_significant } else { :not_large }
+  if not is_large { :not_large } else if is_significant { :too_noisy } else { :not_significant }
 }
+
+fn square(x: F64) -> F64 { x * x }
 
 // With fewer items than this expected in a group, the chi-square test's p-values are too small.
 const min_expected_for_chi_square = 5

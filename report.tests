@@ -26,9 +26,15 @@ test "missing any one threshold is enough to hold back" {
 }
 
 test "a threshold that's met exactly is met" {
-  report = compared([500, 500], [600, 400])
+  report = compared([50_000, 50_000], [60_000, 40_000])
   expect report.distance == 0.1 and report.has_drifted()
-  expect compared([500, 500], [600, 400], Thresholds { max_p_value: report.p_value }).has_drifted()
+
+  own_p_value = report.movers.map(mover => mover.p_value).min() else panic("there are two")
+  expect compared([50_000, 50_000], [60_000, 40_000], Thresholds { max_p_value: own_p_value })
+    .has_drifted()
+
+  p_value = compared([500, 500], [620, 380]).p_value
+  expect compared([500, 500], [620, 380], Thresholds { max_p_value: p_value }).has_drifted()
 }
 
 test "the p-value is twice the chi-square test's when no category stands out" {
@@ -114,14 +120,65 @@ test "a few new items don't turn a distance that's mostly chance into drift" {
 
   report = stores(7, 13, 20)
   expect report.summary().starts_with("Can't tell (too much of the distance may be chance): ")
-  expect report.responsible.is_empty()
+  expect report.verdict == :too_noisy and report.responsible.is_empty()
+  expect report.chance_distance.to_fixed(4) == "0.1266"
+}
+
+test "a flood among noisy categories is drift, and not just too many new items" {
+  report = stores(7, 13, 1200)
+  expect report.has_drifted() and report.distance == 0.1875 and report.new_share > 0.1
+  expect report.responsible.map(mover => mover.group) == [:category(1000)]
+}
+
+test "a distance that's well beyond chance is drift, though no mover is significant" {
+  report = stores(4, 16, 0)
+  expect report.has_drifted() and report.movers.all(mover => mover.p_value > 0.01)
+  expect report.distance == 0.3 and report.chance_distance.to_fixed(4) == "0.1267"
+}
+
+test "the caller's min_distance decides how far beyond chance a distance has to be" {
+  (min_distance, verdict) = each((0.2719, Verdict.drift), (0.272, Verdict.too_noisy))
+  recent = List.filled(500, 4) + List.filled(500, 16)
+  expect compared(List.filled(1000, 1000), recent, Thresholds { min_distance }).verdict == verdict
+}
+
+// Each of the three is a thirtieth, so their rounded shifts would add up to less than a tenth.
+test "significant rises, or falls, that add up to exactly min_distance are drift" {
+  steady = List.filled(100, 900)
+  (last, verdict) = each((100, Verdict.drift), (99, Verdict.too_noisy))
+  changed = List.filled(50, 23) + List.filled(49, 31) + [131 - last, 100, 100, last]
+  expect compared(steady + [0, 0, 0], changed).verdict == verdict
+  expect compared(changed, steady + [0, 0, 0]).verdict == verdict
+}
+
+test "a significant rise and a significant fall aren't added together" {
+  reference = [60_000, 0] + List.filled(940, 1000)
+  recent = [0, 600] + List.filled(470, 8) + List.filled(470, 12)
+  report = compared(reference, recent)
+  expect report.distance == 0.154 and report.verdict == :too_noisy
+}
+
+// The small categories aren't significant, so the others rise and fall by just under a half.
+test "a distance of exactly min_distance has no room for chance, however many items there are" {
+  half = each(1000, 1 << 55)
+  report =
+    compared([2 * half - 20, 10, 10, 0], [half - 10, half, 0, 10], Thresholds { min_distance: 0.5 })
+  expect report.distance == 0.5 and report.verdict == :too_noisy
+}
+
+test "too many new items is said before too much chance" {
+  reference = [10_000] + List.filled(900, 1000) + List.filled(9000, 10)
+  known = [100] + List.filled(450, 7) + List.filled(450, 13)
+  tail = List.filled(1100, 1)
+  expect compared(reference, known + tail).verdict == :too_noisy
+  expect compared(reference, known + List.filled(9000, 0) + tail).verdict == :too_many_new
 }
 
 test "an empty mix has too few items" {
   (reference, recent) = each((0, 0), (0, 500), (500, 0))
   report = compared([reference], [recent])
   expect report.verdict == :too_few_items and report.distance == 0.0 and report.p_value == 1.0
-  expect report.new_share == 0.0
+  expect report.new_share == 0.0 and report.chance_distance == 0.0
 }
 
 // Eight of these still fit in a mix.
@@ -137,6 +194,7 @@ test "scores are defined, and are the same whichever mix is the reference" (
 
   swapped = compared(second, first, thresholds)
   expect swapped.distance == report.distance and swapped.p_value.is_near(report.p_value, 1e-9)
+  expect swapped.chance_distance.is_near(report.chance_distance, 1e-12)
 }
 
 test "with just two groups, one's rise is as significant as the other's fall" (
@@ -221,7 +279,12 @@ test "each verdict has its own headline" {
     ([199, 0], [0, 199], "Can't tell (too few items): distance 100.0%, p < 0.0001"),
     ([500, 500], [500, 500], "No drift (not large): distance 0.0%, p = 1.0000"),
     ([100, 100], [124, 76], "No drift (not significant): distance 12.0%, p = 0.0313"),
-    ([500, 500], [600, 400], "Drift: distance 10.0%, p < 0.0001"),
+    (
+      [500, 500],
+      [600, 400],
+      "Can't tell (too much of the distance may be chance): distance 10.0%, p < 0.0001",
+    ),
+    ([50_000, 50_000], [60_000, 40_000], "Drift: distance 10.0%, p < 0.0001"),
   )
 
   expect compared(reference, recent).summary().lines()[0] == first_line

@@ -25,6 +25,7 @@ table headline(verdict: Verdict) -> Str {
   :too_few_items   => "Can't tell (too few items)"
   :too_sparse      => "Can't tell (every category is too rare)"
   :too_many_new    => "Can't tell (too many items are new)"
+  :too_noisy       => "Can't tell (too much of the distance may be chance)"
   :not_large       => "No drift (not large)"
   :not_significant => "No drift (not significant)"
   :drift           => "Drift"
@@ -35,7 +36,7 @@ claim every verdict: Verdict {
   headline(verdict).starts_with("Drift") == (verdict is :drift)
     and headline(verdict).starts_with("No drift") == (verdict is :not_large | :not_significant)
     and headline(verdict).starts_with("Can't tell")
-      == (verdict is :too_few_items | :too_sparse | :too_many_new)
+      == (verdict is :too_few_items | :too_sparse | :too_many_new | :too_noisy)
 }
 
 fn list_line<T>(label: Str, items: [T], max_listed: Positive, text_of: fn(T) -> Text) -> Text {

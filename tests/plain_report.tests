@@ -2,6 +2,7 @@
 // the package's under many thresholds. It must share no code with the package.
 
 import drift { Group, Mix, Report, Thresholds, Verdict, compare }
+import math { pi }
 import random { Rng }
 
 // A group's items in the reference and in the recent mix.
@@ -112,12 +113,30 @@ fn Study.new_share(self) -> F64 {
   F64(@categories().filter(row => row.before == 0).sum(row => row.after)) / F64(@after.sum())
 }
 
+fn Study.chance_distance(self, groups: [Row]) -> F64 {
+  n = F64(@before.sum())
+  m = F64(@after.sum())
+  0.5 * groups.sum(row => {
+    s = F64(row.before + row.after) / (n + m)
+    (2.0 / pi * s * (1.0 - s) * (1.0 / n + 1.0 / m)).sqrt()
+  })
+}
+
+fn Study.passes_a_check(self, groups: [Row]) -> Bool {
+  rises = groups.filter(row => @is_significant(row) and @rise(row) > 0)
+  falls = groups.filter(row => @is_significant(row) and @rise(row) < 0)
+  F64(max(@moved(rises), @moved(falls))) / F64(@whole()) >= @thresholds.min_distance
+    or @distance(groups) >= @thresholds.min_distance.hypot(@chance_distance(groups))
+}
+
 fn Study.verdict(self, groups: [Row]) -> Verdict {
   if min(@before.sum(), @after.sum()) < @thresholds.min_items { return :too_few_items }
   is_large = @distance(groups) >= @thresholds.min_distance
-  if is_large and @p_value(groups) <= @thresholds.max_p_value { return :drift }
+  meets_thresholds = is_large and @p_value(groups) <= @thresholds.max_p_value
+  if meets_thresholds and @passes_a_check(groups) { return :drift }
   if groups.all(row => row.group is :pooled) { return :too_sparse }
   if @new_share() > 0.0 and @new_share() >= @thresholds.min_distance { return :too_many_new }
+  if meets_thresholds { return :too_noisy }
   if is_large { :not_significant } else { :not_large }
 }
 
@@ -198,6 +217,7 @@ test "a report is the one that the plain version works out" (seed: u32) {
     expect is_close(report.distance, study.distance(groups))
     expect is_close(report.p_value, study.p_value(groups))
     expect is_close(report.new_share, study.new_share())
+    expect is_close(report.chance_distance, study.chance_distance(groups))
     expect report.verdict == study.verdict(groups)
     expect report.responsible.map(mover => mover.group)
       == study.responsible(groups).map(row => row.group)
