@@ -290,6 +290,16 @@ test "each verdict has its own headline" {
   expect compared(reference, recent).summary().lines()[0] == first_line
 }
 
+test "a headline rounds the distance down and the p-value up" {
+  (each_before, recent, first_line) = each(
+    (50_000, [59_996, 40_004], "No drift (not large): distance 9.9%, p < 0.0001"),
+    (50_000, [79_000, 21_000], "Drift: distance 29.0%, p < 0.0001"),
+    (100, [120, 80], "No drift (not significant): distance 10.0%, p = 0.0889"),
+  )
+
+  expect compared([each_before, each_before], recent).summary().lines()[0] == first_line
+}
+
 test "a summary doesn't say that all is well when every category is rare" {
   ones = List.filled(500, 1)
   expect compared(ones, List.filled(500, 0) + ones).summary().lines()[0]
