@@ -300,6 +300,38 @@ test "a headline rounds the distance down and the p-value up" {
   expect compared([each_before, each_before], recent).summary().lines()[0] == first_line
 }
 
+// The numbers in the headline of a report that has this distance and p-value.
+fn shown_numbers(distance: Fraction, p_value: Fraction) -> Text {
+  summary = Report { ..compared([], []), distance, p_value }.summary()
+  summary.lines()[0].trim_prefix("Can't tell (too few items): ")
+}
+
+// These try every threshold that a headline can show, with the nearest numbers on each side of it.
+test "a headline's distance reaches a threshold exactly when the report's does" {
+  for tenths in 0..=1000 {
+    threshold = F64(tenths) / 1000.0
+    shown = "distance {tenths / 10}.{tenths % 10}%, p = 1.0000"
+    expect shown_numbers(threshold, 1.0) == shown
+    if tenths < 1000 {
+      just_short_of_next = (F64(tenths + 1) / 1000.0).nextafter(0.0)
+      expect shown_numbers(just_short_of_next, 1.0) == shown
+    }
+  }
+}
+
+test "a headline's p-value is within a level exactly when the report's is" {
+  expect shown_numbers(0.0, 0.0001.nextafter(0.0)) == "distance 0.0%, p < 0.0001"
+  for units in 1..=10_000 {
+    level = F64(units) / 10_000.0
+    shown = "distance 0.0%, p = {units / 10_000}.{(units % 10_000).zero_pad(4)}"
+    expect shown_numbers(0.0, level) == shown
+    if units > 1 {
+      just_over_last = (F64(units - 1) / 10_000.0).nextafter(1.0)
+      expect shown_numbers(0.0, just_over_last) == shown
+    }
+  }
+}
+
 test "a summary doesn't say that all is well when every category is rare" {
   ones = List.filled(500, 1)
   expect compared(ones, List.filled(500, 0) + ones).summary().lines()[0]
