@@ -103,6 +103,8 @@ variant. Floats can't, so put them in buckets first. `stet run demo/main.stet` r
     list may be there by chance.
 - `newcomers` and `disappearances` list every category that only one mix has, most frequent first.
   A rare category may be on them by chance, so look at its count.
+- `summary()` rounds the headline's distance down and its p-value up, so that neither seems to meet a
+  threshold that it missed. The movers' shares are rounded to the nearest.
 
 The statistics assume that items are independent, so a bursty stream raises more false alarms, and so
 does asking for more reports. Chance adds to the distance too, when a small window is split among many

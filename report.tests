@@ -119,7 +119,8 @@ test "a few new items don't turn a distance that's mostly chance into drift" {
   expect stores(7, 13, 0).verdict == :not_significant
 
   report = stores(7, 13, 20)
-  expect report.summary().starts_with("Can't tell (too much of the distance may be chance): ")
+  expect report.summary().lines()[0]
+    == "Can't tell (too much of the distance may be chance): distance 15.0%, p < 0.0001"
   expect report.verdict == :too_noisy and report.responsible.is_empty()
   expect report.chance_distance.to_fixed(4) == "0.1266"
 }
@@ -128,6 +129,7 @@ test "a flood among noisy categories is drift, and not just too many new items" 
   report = stores(7, 13, 1200)
   expect report.has_drifted() and report.distance == 0.1875 and report.new_share > 0.1
   expect report.responsible.map(mover => mover.group) == [:category(1000)]
+  expect report.summary().starts_with("Drift: distance 18.7%")
 }
 
 test "a distance that's well beyond chance is drift, though no mover is significant" {
@@ -298,6 +300,12 @@ test "a headline rounds the distance down and the p-value up" {
   )
 
   expect compared([each_before, each_before], recent).summary().lines()[0] == first_line
+}
+
+test "a report's own p-value, and a mover's shares, aren't rounded as the headline is" {
+  expect compared([100, 100], [120, 80]).p_value.to_fixed(6) == "0.088846"
+  expect compared([50_000, 50_000], [59_996, 40_004]).summary().lines()[2]
+    == "  movers: 0 50.0% -> 60.0%, 1 50.0% -> 40.0%"
 }
 
 // The numbers in the headline of a report that has this distance and p-value.

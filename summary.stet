@@ -10,7 +10,7 @@ pub fn Report.summary<C: Shown>(self, max_listed: Positive = 5) -> Text {
   claim never panics
 
   lines = [
-    "{headline(@verdict)}: distance {percent(@distance)}, {p_text(@p_value)}",
+    "{headline(@verdict)}: distance {distance_text(@distance)}, {p_text(@p_value)}",
     "  items: {@totals.recent.with_commas()} recent, {@totals.reference.with_commas()} in the reference",
     list_line("responsible", @responsible, max_listed, mover => group_text(mover.group)),
     list_line("movers", @movers, max_listed, mover => mover_text(mover)),
@@ -87,8 +87,22 @@ fn tally_text<C: Shown>(tally: Tally<C>) -> Text {
   "{category_text(tally.category)} ({tally.count.with_commas()})"
 }
 
-fn percent(fraction: Fraction) -> Text { "{(fraction * 100.0).to_fixed(1)}%" }
+fn percent(fraction: F64) -> Text { "{(fraction * 100.0).to_fixed(1)}%" }
+
+// The headline's numbers are rounded away from drift, so that neither seems to meet a threshold
+// that it missed.
+fn distance_text(distance: Fraction) -> Text { percent(round_down(distance, 1000.0)) }
 
 fn p_text(p_value: Fraction) -> Text {
-  if p_value < 0.0001 { "p < 0.0001" } else { "p = {p_value.to_fixed(4)}" }
+  if p_value < 0.0001 { "p < 0.0001" } else { "p = {round_up(p_value, 10_000.0).to_fixed(4)}" }
 }
+
+// Rounds down to a multiple of 1 / steps. The product has a rounding error of its own, so its floor
+// could be a step out. The nearest multiple is compared with `value` instead, as a threshold would
+// be.
+fn round_down(value: F64, steps: F64) -> F64 {
+  nearest = (value * steps).round()
+  (if nearest / steps > value { nearest - 1.0 } else { nearest }) / steps
+}
+
+fn round_up(value: F64, steps: F64) -> F64 { -round_down(-value, steps) }
