@@ -253,6 +253,35 @@ test "a summary quotes a category that couldn't be read as it is" {
   expect summary_with(category).lines()[2] == "  responsible: {shown}, DE"
 }
 
+test "a summary escapes a filler that takes up no room, and a category's own backslash" {
+  reference = Mix<Text>.of_counts(Map.of_pairs([("DE", 1000)]))
+  recent = Mix<Text>.of_counts(Map.of_pairs([("DE\u{3164}", 600), (`"a\b`, 400)]))
+  expect compare(reference, recent, Thresholds {}).summary().lines()[2]
+    == `  responsible: DE, "DE\u{3164}", "\"a\\b"`
+}
+
+test "every character that Unicode lets a screen ignore is escaped" {
+  for code in 0..=0x10_ffff {
+    if Char.of(u32(code)) is some(c) and unicode.is_default_ignorable(c) {
+      expect category_text("DE{c}") == `"DE\u{` + code.hex(1) + `}"`
+    }
+  }
+}
+
+// The pieces include an escape, both as the character and spelled out.
+test "no two categories are written the same way" {
+  pieces: List<Text> = ["", "a", " ", `"`, `\`, "\r", `\u{d}`]
+  var written_as = Map<Text, Text>()
+  for first in pieces {
+    for second in pieces {
+      for third in pieces {
+        category = first + second + third
+        expect written_as.get_or_insert(category_text(category), category) == category
+      }
+    }
+  }
+}
+
 test "any category can be seen in each list of a summary, and can't add a line" (
   gone: Text,
   new: Text,
