@@ -32,6 +32,8 @@ fn many_categories() {
   report = compare(reference, recent)
   is_right = report.has_drifted()
     and report.distance == 0.2
+    and report.new_share == 0.2
+    and report.chance_distance.to_fixed(4) == "0.0611"
     and report.responsible.size == 400_000
     and report.newcomers.size == 200_000
     and report.disappearances.size == 200_000
