@@ -20,7 +20,9 @@ internal fn chance_distance<C>(movers: [Mover<C>], totals: Counts) -> NonNegativ
     total += chance_shift(mover.counts, totals)
   }
 
-  total / 2.0
+  distance = total / 2.0
+  prove 0.0 <= distance <= 1e18  // So it's finite.
+  distance
 }
 
 // The mean size of a group's shift if nothing had changed, taking the shift to be normal.

@@ -10,7 +10,9 @@ import ./pooling {
   Group, category_count, is_common, is_expected, own_p_value, pool, side_by_side, stands_alone,
 }
 import ./significance { Counts, as_p_value, chi_square_test }
-import ./turnover { Tally, is_most_frequent_first, items_only_in, lists_only_in, only_in }
+import ./turnover {
+  Tally, is_most_frequent_first, items_only_in, lists_only_in, only_in, total_count,
+}
 
 // 0 would be met only by underflow, and 1 even by two identical mixes.
 pub type Level = F64 where 0.0 < it < 1.0
@@ -155,7 +157,7 @@ internal fn compare<C: Key + Copy + Owned>(
   report.chance_distance = chance_distance(report.movers, totals)
   spread = spread_p_value(report.movers, totals, thresholds.min_expected)
   report.p_value = least_p_value(spread, report.movers)
-  report.new_share = ratio(report.newcomers.sum(tally => tally.count), totals.recent)
+  report.new_share = ratio(total_count(report.newcomers), totals.recent)
 
   report.verdict = judge(report, thresholds)
   if report.has_drifted() {

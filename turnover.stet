@@ -1,6 +1,6 @@
 // Finds the categories that are in one mix and not the other.
 
-import ./mix { Mix }
+import ./mix { Mix, max_total }
 
 pub data Tally<C> { category: C, count: Int }
 
@@ -19,6 +19,15 @@ internal fn only_in<C: Key + Copy + Owned>(mix: Mix<C>, other: Mix<C>) -> List<T
 
   tallies.sort_by_int(tally => -tally.count)
   tallies
+}
+
+internal fn total_count<C>(tallies: [Tally<C>]) -> Size {
+  proved require every tally in tallies { tally.count >= 0 }
+  proved require tallies.sum(tally => tally.count) <= max_total
+
+  claim never panics
+
+  tallies.sum(tally => tally.count)
 }
 
 internal spec fn lists_only_in<C: Key + Copy + Owned>(
