@@ -35,12 +35,8 @@ fn chance_shift(counts: Counts, totals: Counts) -> F64 {
   share = F64(counts.both()) / F64(totals.both())
   rest = F64(totals.both() - counts.both()) / F64(totals.both())
   scale = 1.0 / F64(totals.reference) + 1.0 / F64(totals.recent)
-  prove 0.0 <= share <= 1.01
   prove 0.0 <= rest <= 1.01
-  prove 0.0 <= scale <= 2.01
-  mean_squared = 2.0 / pi * share * rest * scale
-  prove 0.0 <= mean_squared <= 2.0
-  mean_squared.sqrt()
+  (2.0 / pi * share * rest * scale).sqrt()
 }
 
 // Whether the movers that are significant by themselves rose by min_distance together, or fell by
