@@ -26,8 +26,8 @@ None.
 - A threshold with more places than that is compared with the rounded number, so exactly a third
   doesn't meet a `min_distance` of `1.0 / 3.0`, as a distance or as the `new_share` of rule 8.
 - Shifts are compared with each other before rounding, so exactly half counts as half when movers are
-  named. Significant rises, or falls, are added up before rounding too, and the pool's counts like any
-  other mover's. If there are none they add up to 0, so a `min_distance` of 0 never gives `:too_noisy`.
+  named. Significant rises, or falls, are added up before rounding too, and the pool can be one of
+  them. If there are none they add up to 0, so a `min_distance` of 0 never gives `:too_noisy`.
 - If either mix is empty, the distance, `chance_distance` and `new_share` are 0, the p-value is 1 and
   there are no movers.
 - A change that's neither large nor significant is `:not_large`, and not `:not_significant`.

@@ -56,7 +56,7 @@ variant. Floats can't, so put them in buckets first. `stet run demo/main.stet` r
 | `Span.blocks` | 10 | How many blocks are live, including the one being filled. |
 | `Span.block_size` | 1000 | How many items fill a block. To go by time, make it `none` and call `rotate` on a timer. |
 | `Thresholds.min_items` | 200 | Sample size: how many items each mix needs. |
-| `Thresholds.min_distance` | 0.1 | Distance: the share of items that must have changed category. An error code that grows from 0% to 5% is a distance of 0.05. |
+| `Thresholds.min_distance` | 0.1 | Distance: the share of items that must have changed category. An error code that grows from 0% to 5% is a distance of 0.05. It's also the share of new items that rules out "No drift". |
 | `Thresholds.max_p_value` | 0.01 | Significance: how often one report may take chance for a change. |
 | `Thresholds.min_expected` | 5 | A category is pooled if the smaller mix would be expected to have fewer items of it. The chi-square test needs 5, even if this is lower. |
 
@@ -119,10 +119,10 @@ says little: look at `disappearances`, or use a larger window.
 The proofs are checked with Text or Int as the category, and suppose that memory doesn't run out.
 
 - **A report always comes back.** `compare` ends without a panic for any two mixes and thresholds, and
-  each distance, share and p-value in its report is from 0 to 1, but for `chance_distance`, which is
-  finite and not negative. So a category that's missing from the reference can't give an infinite or
-  undefined score. Nor can `summary` or a monitor's `new`, `add`, `rotate` or `report` panic, unless its
-  live blocks come to hold more than 2^56 items.
+  the distance and each share and p-value in its report are from 0 to 1. `chance_distance` is finite and
+  not negative. So a category that's missing from the reference can't give an infinite or undefined
+  score. Nor can `summary` or a monitor's `new`, `add`, `rotate` or `report` panic, unless its live
+  blocks come to hold more than 2^56 items.
 - **Counts.** An item is counted once, in the newest block, and a rotation drops only the oldest block.
   The recent counts, and their total, add up exactly to those of the live blocks. `Mix.add`,
   `Mix.of_counts` and `Monitor.new` refuse just what the table of calls says, and a mix has the counts
@@ -165,7 +165,7 @@ The proofs are checked with Text or Int as the category, and suppose that memory
   `max_p_value` of 0.001, and passes a stricter one, by as much as 4 times at 1e-9. For those, raise
   `min_expected` to 20.
 - That a flood of a rare or new category is significant, that a group that didn't move is never named,
-  the order of ties, and the text of the summary.
+  the order of ties, and the text of the summary, with its rounding and quoting.
 - Speed. test/large.stet runs 20 million items (about 20 ns each), and a report on 1.2 million
   categories (about half a second).
 
