@@ -15,16 +15,22 @@ None.
 7. A stream that hasn't changed is called significant no more often than I allowed. The test is
    approximate, so that has a limit for a `max_p_value` below 0.001. Measured with one big category and
    1,900 that are only just common, false alarms were 1.1 times what I allowed at 1e-4, 1.7 times at
-   1e-6 and 4 times at 1e-9. With 20 items expected of each, all of those were kept to.
+   1e-6 and 4 times at 1e-9. With 20 items expected of each, all of those were kept to. This is about
+   the report's own p-value, and my watches get as much again (rule 12).
 8. I'm never told "No drift" when there are newcomers and they hold at least `min_distance` of my
    recent items.
 9. `new_share` and `chance_distance` are never infinite, undefined or negative.
+10. A watch trips exactly when both mixes have enough items and its move is large and significant. I'm
+    then never told "No drift" or "Can't tell", whatever was pooled.
+11. Watches never change whether there's drift, or the report's other numbers and lists.
+12. However many watches I have, an unchanged stream trips one no more often than `max_p_value` allows.
 
 ## Other rules
 - A threshold that's met exactly is met. Distances, shares and shifts are rounded down to 15 decimal
   places, so that this holds for counts of any size.
 - A threshold with more places than that is compared with the rounded number, so exactly a third
-  doesn't meet a `min_distance` of `1.0 / 3.0`, as a distance or as the `new_share` of rule 8.
+  doesn't meet a `min_distance` of `1.0 / 3.0`, as a distance or as the `new_share` of rule 8. The same
+  goes for a watch's `min_shift`.
 - Shifts are compared with each other before rounding, so exactly half counts as half when movers are
   named. Significant rises, or falls, are added up before rounding too, and the pool can be one of
   them. If there are none they add up to 0, so a `min_distance` of 0 never gives `:too_noisy`.
@@ -40,5 +46,10 @@ None.
   can't be seen, begins with a quote, or reads like the pool's label. Unseen characters are written as
   in `"DE\u{d}"`. A comma isn't a reason to quote, since tuples and records have them.
 - Adding a count of 0 doesn't make a category known.
-- A setting outside its range is the caller's mistake, and panics. `Positive.of`, `Fraction.of` and
-  `Level.of` check a number that comes from outside.
+- A setting outside its range is the caller's mistake, and panics. `Positive.of`, `Fraction.of`,
+  `Level.of` and `Factor.of` check a number that comes from outside.
+- A category that a watch lists twice has the place of its first mention.
+- A watch's name can be any text, even an empty one, and names are compared exactly. If several watches
+  could be refused, the error names the first. A monitor that refuses a list keeps the watches it had.
+- A summary's `max_listed` cuts a watch's responsible categories short, but never leaves out a tripped
+  watch.
