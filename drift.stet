@@ -10,6 +10,7 @@ import ./pooling
 import ./report
 import ./significance
 import ./turnover
+import ./watches
 import ./window { Window }
 
 pub type Mix<C: Key + Copy + Owned> = mix.Mix<C>
@@ -21,6 +22,12 @@ pub type Positive = numbers.Positive
 pub type Fraction = numbers.Fraction
 pub type NonNegative = numbers.NonNegative
 pub type Level = report.Level
+
+pub type Watch<C> = watches.Watch<C>
+pub type Direction = watches.Direction
+pub type Factor = watches.Factor
+pub type Watches<C: Key + Copy + Owned> = watches.Watches<C>
+pub type WatchError = watches.WatchError
 
 pub type Report<C> = report.Report<C>
 pub type Verdict = report.Verdict

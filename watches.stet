@@ -1,0 +1,45 @@
+// Says which categories to watch, and how far they may move.
+
+import ./numbers { Fraction }
+
+pub type Direction = rise | fall | either
+pub type Factor = Int where 1 <= it <= 1000
+
+// Some categories whose share is judged together, by limits of its own.
+pub data Watch<C> {
+  name: Text,
+  // They needn't be in the reference. One that's listed twice counts once.
+  categories: List<C>,
+  direction: Direction = :either,
+  // How far their share has to move.
+  min_shift: Fraction = 0.0,
+  // The larger of their two shares has to be at least this many times the smaller.
+  min_factor: Factor = 1,
+}
+
+// Each case holds the name of the watch.
+pub type WatchError = no_categories(Text) | duplicate_name(Text)
+
+pub WatchError is Shown {
+  fn text(self) -> Text {
+    match self {
+      :no_categories(name) => "the watch \"{name}\" has no categories"
+      :duplicate_name(name) => "more than one watch is named \"{name}\""
+    }
+  }
+}
+
+// A list of watches that has been accepted, so that comparing with it can't fail.
+pub type Watches<C: Key + Copy + Owned> { pub readonly list: List<Watch<C>> }
+
+pub fn Watches.empty() -> Watches<C> { Watches { list: [] } }
+
+pub fn Watches.of(list: [Watch<C>]) -> Watches<C> fails WatchError {
+  var names = Set<Text>()
+  for watch in list {
+    if watch.categories.is_empty() { fail :no_categories(watch.name) }
+    if not names.add(watch.name) { fail :duplicate_name(watch.name) }
+  }
+
+  Watches { list }
+}
