@@ -9,8 +9,9 @@ import ./numbers
 import ./pooling
 import ./report
 import ./significance
+import ./tripping
 import ./turnover
-import ./watches
+import ./watches as watching
 import ./window { Window }
 
 pub type Mix<C: Key + Copy + Owned> = mix.Mix<C>
@@ -23,17 +24,19 @@ pub type Fraction = numbers.Fraction
 pub type NonNegative = numbers.NonNegative
 pub type Level = report.Level
 
-pub type Watch<C> = watches.Watch<C>
-pub type Direction = watches.Direction
-pub type Factor = watches.Factor
-pub type Watches<C: Key + Copy + Owned> = watches.Watches<C>
-pub type WatchError = watches.WatchError
+pub type Watch<C> = watching.Watch<C>
+pub type Direction = watching.Direction
+pub type Factor = watching.Factor
+pub type Watches<C: Key + Copy + Owned> = watching.Watches<C>
+pub type WatchError = watching.WatchError
 
 pub type Report<C> = report.Report<C>
 pub type Verdict = report.Verdict
 pub type Mover<C> = movers.Mover<C>
 pub type Group<C> = pooling.Group<C>
 pub type Tally<C> = turnover.Tally<C>
+pub type WatchEntry<C> = tripping.WatchEntry<C>
+pub type WatchStatus = tripping.WatchStatus
 pub type Counts = significance.Counts
 
 // Watches a stream of categories. C can be any type that can be the key of a Map.
@@ -120,10 +123,11 @@ pub fn compare<C: Key + Copy + Owned>(
   reference: Mix<C>,
   recent: Mix<C>,
   thresholds: Thresholds = Thresholds {},
+  watches: Watches<C> = Watches<C>.empty(),
 ) -> Report<C> {
   claim never panics
   claim terminates
-  claim identical(result, report.compare(reference, recent, thresholds))
+  claim identical(result, report.compare(reference, recent, thresholds, watches))
 
-  report.compare(reference, recent, thresholds)
+  report.compare(reference, recent, thresholds, watches)
 }

@@ -10,9 +10,11 @@ import ./pooling {
   Group, category_count, is_common, is_expected, own_p_value, pool, side_by_side, stands_alone,
 }
 import ./significance { Counts, as_p_value, chi_square_test }
+import ./tripping { WatchEntry, watch_entries }
 import ./turnover {
   Tally, is_most_frequent_first, items_only_in, lists_only_in, only_in, total_count,
 }
+import ./watches { Watches }
 
 // 0 would be met only by underflow, and 1 even by two identical mixes.
 pub type Level = F64 where 0.0 < it < 1.0
@@ -59,6 +61,8 @@ pub data Report<C> {
   newcomers: List<Tally<C>>,
   // The reference's categories that have no recent items, with their counts in the reference.
   disappearances: List<Tally<C>>,
+  // An entry for each watch, in the order that they were given.
+  watches: List<WatchEntry<C>> = [],
 }
 
 pub fn Report.has_drifted(self) -> Bool { @verdict is :drift }
@@ -67,6 +71,7 @@ internal fn compare<C: Key + Copy + Owned>(
   reference: Mix<C>,
   recent: Mix<C>,
   thresholds: Thresholds,
+  watches: Watches<C> = Watches<C>.empty(),
 ) -> Report<C> {
   claim never panics
   claim terminates
@@ -147,6 +152,9 @@ internal fn compare<C: Key + Copy + Owned>(
     p_value: 1.0,
     newcomers: only_in(recent, reference),
     disappearances: only_in(reference, recent),
+    watches: watch_entries(
+      watches, reference, recent, thresholds.min_items, thresholds.max_p_value,
+    ),
   }
 
   if totals.reference == 0 or totals.recent == 0 { return report }

@@ -1,0 +1,154 @@
+// Tries watches through the interface that users see.
+
+import drift {
+  Counts, Direction, Mix, Report, Thresholds, Watch, WatchEntry, WatchStatus, Watches, compare,
+}
+
+fn mix(counts: [(Text, Int)]) -> Mix<Text> { Mix.of_counts(Map.of_pairs(counts)) }
+
+fn codes() -> Mix<Text> { mix([("200", 97_000), ("404", 2900), ("500", 100)]) }
+
+// A recent mix in which "503" has appeared, and server errors have reached 8%.
+fn outage() -> Mix<Text> {
+  mix([("200", 8930), ("404", 270), ("500", 20), ("503", 780)])
+}
+
+const server_errors = Watch<Text> {
+  name: "server errors",
+  categories: ["500", "502", "503"],
+  direction: :rise,
+  min_shift: 0.01,
+}
+
+const missing = Watch<Text> { name: "missing", categories: ["404"] }
+
+fn watched(
+  reference: Mix<Text>,
+  recent: Mix<Text>,
+  watches: [Watch<Text>],
+  thresholds: Thresholds = Thresholds {},
+) -> Report<Text> {
+  compare(reference, recent, thresholds, Watches.of(watches))
+}
+
+test "server errors that go from 0.1% to 8% trip their watch" {
+  plain = compare(codes(), outage())
+  expect plain.verdict == :not_large and plain.watches.is_empty()
+
+  report = watched(codes(), outage(), [server_errors])
+  [entry] = report.watches else panic("there's one watch")
+  expect entry.name == "server errors" and entry.status == :tripped
+  expect entry.counts == Counts { reference: 100, recent: 800 }
+  expect entry.reference_share == 0.001 and entry.recent_share == 0.08 and entry.shift == 0.079
+}
+
+test "a min_shift that's met exactly is met" {
+  met = watched(codes(), mix([("200", 9600), ("404", 290), ("500", 110)]), [server_errors])
+  expect met.watches[0].status == :tripped and met.watches[0].shift == 0.01
+
+  recent = mix([("200", 9601), ("404", 290), ("500", 109)])
+  missed = watched(codes(), recent, [server_errors])
+  expect missed.watches[0].status == :not_large and missed.verdict == :not_large
+  expect missed.summary() == compare(codes(), recent).summary()
+}
+
+test "a shift is rounded down before it meets min_shift" {
+  (min_shift, status) =
+    each((0.333_333_333_333_333, WatchStatus.tripped), (1.0 / 3.0, WatchStatus.not_large))
+  watch = Watch { ..missing, min_shift }
+  entry = watched(mix([("200", 300)]), mix([("200", 200), ("404", 100)]), [watch]).watches[0]
+  expect entry.status == status and entry.recent_share == 0.333_333_333_333_333
+}
+
+test "a country trips its watch by moving in its direction, by its factor" {
+  (country, direction, min_factor, count, status) = each(
+    ("DE", Direction.fall, 2, 300, WatchStatus.tripped),
+    ("DE", Direction.fall, 2, 0, WatchStatus.tripped),
+    ("DE", Direction.fall, 2, 301, WatchStatus.not_large),
+    ("DE", Direction.fall, 2, 1200, WatchStatus.not_large),
+    ("DE", Direction.either, 2, 1200, WatchStatus.tripped),
+    ("DE", Direction.either, 2, 1199, WatchStatus.not_large),
+    ("DE", Direction.either, 2, 300, WatchStatus.tripped),
+    ("DE", Direction.rise, 2, 300, WatchStatus.not_large),
+    ("FR", Direction.rise, 1000, 10, WatchStatus.tripped),
+  )
+
+  watch = Watch<Text> { name: country, categories: [country], direction, min_factor }
+  recent = mix([("US", 10_000 - count), (country, count)])
+  expect watched(mix([("US", 94_000), ("DE", 6000)]), recent, [watch]).watches[0].status == status
+}
+
+test "one item decides whether a factor is met, among nearly 2^56" {
+  (count, status) =
+    each((1000 << 45, WatchStatus.tripped), ((1000 << 45) - 1, WatchStatus.not_large))
+  reference = mix([("200", (1 << 56) - (1 << 45)), ("404", 1 << 45)])
+  recent = mix([("200", (1 << 56) - count), ("404", count)])
+  expect watched(reference, recent, [Watch { ..missing, min_factor: 1000 }]).watches[0].status
+    == status
+}
+
+test "a move whose shift rounds down to 0 still has a direction" {
+  entry =
+    watched(mix([("200", 1 << 56)]), mix([("200", 1 << 55), ("404", 20)]), [missing]).watches[0]
+  expect entry.shift == 0.0 and entry.status == :tripped
+}
+
+test "a share that didn't move isn't large, whatever the direction" {
+  watch = Watch<Text> {
+    name: "still",
+    categories: [each("404", "418")],
+    direction: each(Direction.all),
+  }
+
+  entry = watched(codes(), codes(), [watch]).watches[0]
+  expect entry.status == :not_large and entry.p_value == 1.0
+}
+
+test "a watch's p-value allows for how many watches there are" {
+  strict = Thresholds { max_p_value: 0.001 }
+  recent = mix([("200", 190), ("404", 6), ("500", 4)])
+  alone = watched(codes(), recent, [server_errors], strict).watches[0]
+  expect alone.status == :tripped and alone.p_value.to_fixed(8) == "0.00059998"
+
+  both = watched(codes(), recent, [server_errors, missing], strict)
+  expect both.watches[0].p_value.to_fixed(8) == "0.00119995" and both.verdict == :not_large
+  expect both.watches.map(entry => entry.status) == [:not_significant, :not_significant]
+
+  exact = Thresholds { max_p_value: alone.p_value }
+  expect watched(codes(), recent, [server_errors], exact).watches[0].status == :tripped
+}
+
+test "each mix needs min_items for a watch to trip" {
+  (before, after, status) = each(
+    (199, 200, WatchStatus.too_few_items),
+    (200, 199, WatchStatus.too_few_items),
+    (200, 200, WatchStatus.tripped),
+  )
+
+  entry = watched(mix([("200", before)]), mix([("404", after)]), [missing]).watches[0]
+  expect entry.status == status and entry.shift == 1.0 and entry.p_value < 1e-50
+}
+
+test "with an empty mix, an entry has its counts and nothing else" {
+  (reference, recent) = each((0, 0), (0, 500), (500, 0))
+  report = watched(mix([("404", reference)]), mix([("404", recent)]), [missing])
+  expect report.watches == [
+    WatchEntry<Text> {
+      name: "missing",
+      counts: Counts { reference, recent },
+      reference_share: 0.0,
+      recent_share: 0.0,
+      shift: 0.0,
+      p_value: 1.0,
+      status: :too_few_items,
+    },
+  ]
+}
+
+test "a category counts once in each watch that lists it" {
+  twice = Watch<Text> { name: "twice", categories: ["500", "404", "500", "418"] }
+  report = watched(codes(), outage(), [twice, missing, server_errors])
+  expect report.watches.map(entry => entry.name) == ["twice", "missing", "server errors"]
+  expect report.watches.map(entry => (entry.counts.reference, entry.counts.recent))
+    == [(3000, 290), (2900, 270), (100, 800)]
+}

@@ -1,0 +1,99 @@
+// Measures how far a watch's categories moved together, and decides whether that trips it.
+
+import ./mix { Mix }
+import ./numbers { Fraction, Positive, ratio }
+import ./significance { Counts, as_p_value, scaled_change, split_chance }
+import ./watches { Direction, Watch, Watches }
+
+// The first of these that applies.
+pub type WatchStatus =
+  | too_few_items    // One of the mixes has fewer than min_items.
+  | not_large        // The move misses the watch's direction, min_shift or min_factor.
+  | not_significant  // The p-value is above max_p_value.
+  | tripped
+
+// What a report says about one watch. If either mix is empty, the shares and the shift are 0 and
+// the p-value is 1.
+pub data WatchEntry<C> {
+  name: Text,
+  // The items in all of its categories, pooled or not.
+  counts: Counts,
+  reference_share: Fraction = 0.0,
+  recent_share: Fraction = 0.0,
+  // How far its share moved, up or down.
+  shift: Fraction = 0.0,
+  // The significance of its change, allowing for how many watches there are.
+  p_value: Fraction = 1.0,
+  status: WatchStatus,
+}
+
+pub fn WatchEntry.has_tripped(self) -> Bool { @status is :tripped }
+
+// Returns an entry for each watch, in their order.
+internal fn watch_entries<C: Key + Copy + Owned>(
+  watches: Watches<C>,
+  reference: Mix<C>,
+  recent: Mix<C>,
+  min_items: Positive,
+  max_p_value: Fraction,
+) -> List<WatchEntry<C>> {
+  tests = watches.list.size
+  watches.list.map(watch => entry_for(watch, reference, recent, tests, min_items, max_p_value))
+}
+
+fn entry_for<C: Key + Copy + Owned>(
+  watch: Watch<C>,
+  reference: Mix<C>,
+  recent: Mix<C>,
+  tests: Size,
+  min_items: Positive,
+  max_p_value: Fraction,
+) -> WatchEntry<C> {
+  totals = Counts { reference: reference.total, recent: recent.total }
+  categories = Set.of(watch.categories).into_list()
+  counts = Counts {
+    reference: count_in(reference, categories),
+    recent: count_in(recent, categories),
+  }
+
+  var entry = WatchEntry<C> { name: watch.name, counts, status: :too_few_items }
+  if totals.reference == 0 or totals.recent == 0 { return entry }
+
+  entry.reference_share = ratio(counts.reference, totals.reference)
+  entry.recent_share = ratio(counts.recent, totals.recent)
+  entry.shift = ratio(scaled_change(counts, totals).abs(), i128(totals.reference) * totals.recent)
+
+  // The chance is multiplied by the number of watches (Bonferroni), and by 2 for the two
+  // directions.
+  entry.p_value = as_p_value(split_chance(counts, totals) * F64(tests) * 2.0)
+
+  if min(totals.reference, totals.recent) < min_items { return entry }
+  entry.status = if not is_large(watch, counts, totals, entry.shift) {
+    :not_large
+  } else if entry.p_value > max_p_value {
+    :not_significant
+  } else {
+    :tripped
+  }
+
+  entry
+}
+
+fn count_in<C: Key + Copy + Owned>(mix: Mix<C>, categories: [C]) -> Size {
+  categories.sum(category => mix.count_of(category))
+}
+
+// The shares are multiplied by both totals, so that the direction and the factor are exact.
+fn is_large<C>(watch: Watch<C>, counts: Counts, totals: Counts, shift: Fraction) -> Bool {
+  before = i128(counts.reference) * totals.recent
+  after = i128(counts.recent) * totals.reference
+  is_watched = match watch.direction {
+    :rise => after > before
+    :fall => after < before
+    :either => after != before
+  }
+
+  is_watched
+    and shift >= watch.min_shift
+    and max(before, after) >= min(before, after) * watch.min_factor
+}
