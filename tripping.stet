@@ -25,6 +25,8 @@ pub data WatchEntry<C> {
   // The significance of its change, allowing for how many watches there are.
   p_value: Fraction = 1.0,
   status: WatchStatus,
+  // The categories that account for the move, biggest first. There are some only if it has tripped.
+  responsible: List<C> = [],
 }
 
 pub fn WatchEntry.has_tripped(self) -> Bool { @status is :tripped }
@@ -76,6 +78,11 @@ fn entry_for<C: Key + Copy + Owned>(
     :tripped
   }
 
+  if entry.has_tripped() {
+    is_rise = scaled_change(counts, totals) > 0
+    entry.responsible = responsible(categories, reference, recent, is_rise)
+  }
+
   entry
 }
 
@@ -96,4 +103,32 @@ fn is_large<C>(watch: Watch<C>, counts: Counts, totals: Counts, shift: Fraction)
   is_watched
     and shift >= watch.min_shift
     and max(before, after) >= min(before, after) * watch.min_factor
+}
+
+// Returns the categories that moved the way that their watch did, and at least half as far as the
+// biggest of those. The biggest comes first, and ties keep their order.
+fn responsible<C: Key + Copy + Owned>(
+  categories: [C],
+  reference: Mix<C>,
+  recent: Mix<C>,
+  is_rise: Bool,
+) -> List<C> {
+  biggest =
+    categories.map(category => advance(category, reference, recent, is_rise)).max() else return []
+  categories
+    .filter(category => 2 * advance(category, reference, recent, is_rise) >= biggest)
+    .sorted_by(category => -advance(category, reference, recent, is_rise))
+}
+
+// How far a category moved the way that its watch did, multiplied by both totals so that it's
+// exact. It's negative if the category went the other way.
+fn advance<C: Key + Copy + Owned>(
+  category: C,
+  reference: Mix<C>,
+  recent: Mix<C>,
+  is_rise: Bool,
+) -> i128 {
+  counts = Counts { reference: reference.count_of(category), recent: recent.count_of(category) }
+  change = scaled_change(counts, Counts { reference: reference.total, recent: recent.total })
+  if is_rise { change } else { -change }
 }

@@ -40,6 +40,7 @@ test "server errors that go from 0.1% to 8% trip their watch" {
   expect entry.name == "server errors" and entry.status == :tripped
   expect entry.counts == Counts { reference: 100, recent: 800 }
   expect entry.reference_share == 0.001 and entry.recent_share == 0.08 and entry.shift == 0.079
+  expect entry.responsible == ["503"]
 }
 
 test "a min_shift that's met exactly is met" {
@@ -151,4 +152,43 @@ test "a category counts once in each watch that lists it" {
   expect report.watches.map(entry => entry.name) == ["twice", "missing", "server errors"]
   expect report.watches.map(entry => (entry.counts.reference, entry.counts.recent))
     == [(3000, 290), (2900, 270), (100, 800)]
+}
+
+// The responsible categories of a watch on "a" to "e", when each mix is filled up with others.
+fn blamed(before: [Int], after: [Int], total: Int, order: Str = "a b c d e") -> List<Text> {
+  names: List<Text> = ["a", "b", "c", "d", "e"]
+  reference =
+    mix(List.filled_by(before.size, i => (names[i], before[i])) + [("rest", total - before.sum())])
+  recent =
+    mix(List.filled_by(after.size, i => (names[i], after[i])) + [("rest", total - after.sum())])
+  watch = Watch { name: "letters", categories: order.words().map(word => Text(word)) }
+  watched(reference, recent, [watch]).watches[0].responsible
+}
+
+test "the responsible categories shifted at least half as far as the biggest, which comes first" {
+  expect blamed([0, 0, 0, 0], [199, 200, 400, 300], 10_000) == ["c", "d", "b"]
+  expect blamed([199, 200, 400, 300], [0, 0, 0, 0], 10_000) == ["c", "d", "b"]
+}
+
+test "a category that moved against its watch isn't responsible, and doesn't set the bar" {
+  expect blamed([1000, 0, 0, 0, 0], [0, 400, 450, 400, 250], 10_000) == ["c", "b", "d", "e"]
+  expect blamed([0, 400, 450, 400, 250], [1000, 0, 0, 0, 0], 10_000) == ["c", "b", "d", "e"]
+}
+
+test "responsible categories that tie keep the watch's order, and are named once" {
+  expect blamed([0, 0, 0], [100, 100, 100], 10_000, "c a c b a") == ["c", "a", "b"]
+}
+
+test "responsible categories are compared before their shifts are rounded" {
+  // Twice a rounded sixth is less than a rounded third.
+  expect blamed([0, 0], [100, 200], 600) == ["b", "a"]
+
+  big = 1 << 54
+  expect blamed([0, 0, 0, 0], [big / 2 - 1, big / 2, big - 1, big], 1 << 56) == ["d", "c", "b"]
+}
+
+test "nobody is responsible for a watch that hasn't tripped" {
+  expect blamed([0], [199], 199).is_empty()
+  expect blamed([100, 0], [0, 100], 1000).is_empty()
+  expect blamed([0], [1], 1000).is_empty()
 }
