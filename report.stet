@@ -34,6 +34,7 @@ pub data Thresholds {
 pub type Verdict =
   | too_few_items    // One of the mixes has fewer than min_items.
   | drift            // The difference is significant, and large even allowing for chance.
+  | watch_tripped    // A watch has tripped.
   | too_sparse       // Every category was pooled, so there was nothing to compare.
   | too_many_new     // There are newcomers, and new_share meets min_distance.
   | too_noisy        // The difference is significant, but too much of the distance may be chance.
@@ -66,6 +67,9 @@ pub data Report<C> {
 }
 
 pub fn Report.has_drifted(self) -> Bool { @verdict is :drift }
+
+// Whether there's drift, a tripped watch or both.
+pub fn Report.has_alarm(self) -> Bool { @verdict is :drift | :watch_tripped }
 
 internal fn compare<C: Key + Copy + Owned>(
   reference: Mix<C>,
@@ -250,13 +254,16 @@ spec fn has_true_verdict<C>(report: Report<C>, thresholds: Thresholds) -> Bool {
   is_significant = report.p_value <= thresholds.max_p_value
   is_drift = is_large and is_significant and is_beyond_chance(report, thresholds)
   is_largely_new = report.newcomers.size > 0 and report.new_share >= thresholds.min_distance
-  can_tell = has_enough and not is_all_pooled and not is_largely_new
+  has_tripped = any entry in report.watches { entry.status is :tripped }
+  is_quiet = has_enough and not is_drift and not has_tripped
+  can_tell = is_quiet and not is_all_pooled and not is_largely_new
   match report.verdict {
     :too_few_items => not has_enough
     :drift => has_enough and is_drift
-    :too_sparse => has_enough and not is_drift and is_all_pooled
-    :too_many_new => has_enough and not is_drift and not is_all_pooled and is_largely_new
-    :too_noisy => can_tell and is_large and is_significant and not is_drift
+    :watch_tripped => has_enough and not is_drift and has_tripped
+    :too_sparse => is_quiet and is_all_pooled
+    :too_many_new => is_quiet and not is_all_pooled and is_largely_new
+    :too_noisy => can_tell and is_large and is_significant
     :not_large => can_tell and not is_large
     :not_significant => can_tell and is_large and not is_significant
   }
@@ -287,6 +294,7 @@ fn judge<C>(report: Report<C>, thresholds: Thresholds) -> Verdict {
       >= square(report.chance_distance)
     or is_significantly_large(report.movers, report.totals, min_distance, max_p_value)
   if is_large and is_significant and outweighs_chance { return :drift }
+  if report.watches.any(entry => entry.has_tripped()) { return :watch_tripped }
   if report.movers.all(mover => mover.group is :pooled) { return :too_sparse }
   if not report.newcomers.is_empty() and report.new_share >= min_distance { return :too_many_new }
   if not is_large { :not_large } else if is_significant { :too_noisy } else { :not_significant }

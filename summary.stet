@@ -28,12 +28,14 @@ table headline(verdict: Verdict) -> Str {
   :too_noisy       => "Can't tell (too much of the distance may be chance)"
   :not_large       => "No drift (not large)"
   :not_significant => "No drift (not significant)"
+  :watch_tripped   => "Alert (a watch has tripped)"
   :drift           => "Drift"
 }
 
 // Someone who reads only the first words isn't misled.
 claim every verdict: Verdict {
   headline(verdict).starts_with("Drift") == (verdict is :drift)
+    and headline(verdict).starts_with("Alert") == (verdict is :watch_tripped)
     and headline(verdict).starts_with("No drift") == (verdict is :not_large | :not_significant)
     and headline(verdict).starts_with("Can't tell")
       == (verdict is :too_few_items | :too_sparse | :too_many_new | :too_noisy)

@@ -1,7 +1,8 @@
 // Tries watches through the interface that users see.
 
 import drift {
-  Counts, Direction, Mix, Report, Thresholds, Watch, WatchEntry, WatchStatus, Watches, compare,
+  Counts, Direction, Mix, Report, Thresholds, Verdict, Watch, WatchEntry, WatchStatus, Watches,
+  compare,
 }
 
 fn mix(counts: [(Text, Int)]) -> Mix<Text> { Mix.of_counts(Map.of_pairs(counts)) }
@@ -33,9 +34,12 @@ fn watched(
 
 test "server errors that go from 0.1% to 8% trip their watch" {
   plain = compare(codes(), outage())
-  expect plain.verdict == :not_large and plain.watches.is_empty()
+  expect plain.verdict == :not_large and plain.watches.is_empty() and not plain.has_alarm()
 
   report = watched(codes(), outage(), [server_errors])
+  expect report.verdict == :watch_tripped and report.has_alarm()
+  expect not report.has_drifted() and report.responsible.is_empty()
+
   [entry] = report.watches else panic("there's one watch")
   expect entry.name == "server errors" and entry.status == :tripped
   expect entry.counts == Counts { reference: 100, recent: 800 }
@@ -191,4 +195,77 @@ test "nobody is responsible for a watch that hasn't tripped" {
   expect blamed([0], [199], 199).is_empty()
   expect blamed([100, 0], [0, 100], 1000).is_empty()
   expect blamed([0], [1], 1000).is_empty()
+}
+
+fn numbered(from: Int, to: Int) -> List<Text> { List.filled_by(to - from, i => "e{from + i}") }
+
+fn each_with(categories: [Text], count: Int) -> List<(Text, Int)> {
+  categories.map(c => (c, count))
+}
+
+// A hundred rare codes triple, and two hundred others vanish.
+fn payments_report() -> Report<Text> {
+  reference = mix([("ok", 90_000)] + each_with(numbered(0, 1000), 10))
+  recent = mix([("ok", 9000)] + each_with(numbered(0, 100), 3) + each_with(numbered(100, 800), 1))
+  watched(reference, recent, [Watch { name: "payments", categories: numbered(0, 100) }])
+}
+
+test "pooled codes that triple together trip their watch" {
+  report = payments_report()
+  expect report.movers.map(mover => mover.group) == [:category("ok"), :pooled]
+  expect report.distance == 0.0 and report.verdict == :watch_tripped
+  expect report.watches[0].responsible == numbered(0, 100)
+  expect report.summary().lines()[0] == "Alert (a watch has tripped): distance 0.0%, p = 1.0000"
+}
+
+fn meltdown_report() -> Report<Text> {
+  recent = mix([("200", 7000), ("404", 290), ("500", 1000), ("502", 1710)])
+  all_errors = Watch<Text> { name: "all errors", categories: ["404", "500", "500", "502"] }
+  watched(codes(), recent, [all_errors, missing, server_errors])
+}
+
+test "drift is said before a tripped watch" {
+  report = meltdown_report()
+  expect report.verdict == :drift and report.has_drifted() and report.has_alarm()
+  expect report.watches.map(entry => entry.status) == [:tripped, :not_large, :tripped]
+  expect report.watches[1].p_value == 1.0
+}
+
+test "a tripped watch is said before every reason that there's no drift, or no telling" {
+  low = numbered(0, 500)
+  high = numbered(500, 1000)
+  (reference, recent, categories, verdict) = each(
+    (each_with(low, 1), each_with(high, 1), copy high, Verdict.too_sparse),
+    (
+      [("ok", 500)] + each_with(low, 1),
+      [("ok", 500)] + each_with(high, 1),
+      copy high,
+      Verdict.too_many_new,
+    ),
+    (
+      each_with(low + high, 1000),
+      each_with(low, 7) + each_with(high, 13) + [("new", 20)],
+      copy high,
+      Verdict.too_noisy,
+    ),
+    (
+      each_with(["e0", "e1"], 5000),
+      each_with(["e0"], 5500) + [("e1", 4500)],
+      numbered(0, 1),
+      Verdict.not_large,
+    ),
+    (
+      each_with(low + high, 1000),
+      each_with(low, 7) + each_with(high, 13),
+      copy high,
+      Verdict.not_significant,
+    ),
+  )
+
+  plain = compare(mix(reference), mix(recent))
+  expect plain.verdict == verdict and not plain.has_alarm()
+
+  watches = [missing, Watch { name: "moved", categories }]
+  report = watched(mix(reference), mix(recent), watches)
+  expect report.verdict == :watch_tripped
 }
