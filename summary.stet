@@ -5,7 +5,7 @@ part of report
 import unicode
 
 // Returns a few lines of text. Each list is cut to `max_listed` entries, and says how many it left
-// out.
+// out, but every tripped watch has a line.
 pub fn Report.summary<C: Shown>(self, max_listed: Positive = 5) -> Text {
   claim never panics
 
@@ -13,6 +13,7 @@ pub fn Report.summary<C: Shown>(self, max_listed: Positive = 5) -> Text {
     "{headline(@verdict)}: distance {distance_text(@distance)}, {p_text(@p_value)}",
     "  items: {@totals.recent.with_commas()} recent, {@totals.reference.with_commas()} in the reference",
     list_line("responsible", @responsible, max_listed, mover => group_text(mover.group)),
+    tripped_lines(@watches, max_listed),
     list_line("movers", @movers, max_listed, mover => mover_text(mover)),
     list_line("new", @newcomers, max_listed, tally => tally_text(tally)),
     list_line("gone", @disappearances, max_listed, tally => tally_text(tally)),
@@ -42,10 +43,25 @@ claim every verdict: Verdict {
 }
 
 fn list_line<T>(label: Str, items: [T], max_listed: Positive, text_of: fn(T) -> Text) -> Text {
-  if items.is_empty() { return "" }
+  if items.is_empty() { "" } else { "  {label}: {list_text(items, max_listed, text_of)}" }
+}
+
+fn list_text<T>(items: [T], max_listed: Positive, text_of: fn(T) -> Text) -> Text {
   listed = items.first_items(max_listed).map(item => text_of(item)).join(", ")
   left_out = items.size - max_listed
-  "  {label}: {listed}" + if left_out > 0 { " and {left_out.with_commas()} more" } else { "" }
+  listed + if left_out > 0 { " and {left_out.with_commas()} more" } else { "" }
+}
+
+fn tripped_lines<C: Shown>(entries: [WatchEntry<C>], max_listed: Positive) -> Text {
+  entries
+    .filter_map(entry => if entry.has_tripped() { tripped_line(entry, max_listed) } else { none })
+    .join("\n")
+}
+
+fn tripped_line<C: Shown>(entry: WatchEntry<C>, max_listed: Positive) -> Text {
+  shares = "{percent(entry.reference_share, 3)} -> {percent(entry.recent_share, 3)}"
+  categories = list_text(entry.responsible, max_listed, category => category_text(category))
+  "  tripped: {category_text(entry.name)} {shares} ({categories})"
 }
 
 fn mover_text<C: Shown>(mover: Mover<C>) -> Text {
@@ -89,7 +105,7 @@ fn tally_text<C: Shown>(tally: Tally<C>) -> Text {
   "{category_text(tally.category)} ({tally.count.with_commas()})"
 }
 
-fn percent(fraction: F64) -> Text { "{(fraction * 100.0).to_fixed(1)}%" }
+fn percent(fraction: F64, places: Int = 1) -> Text { "{(fraction * 100.0).to_fixed(places)}%" }
 
 // The headline's numbers are rounded away from drift, so that neither seems to meet a threshold
 // that it missed.

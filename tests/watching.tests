@@ -269,3 +269,48 @@ test "a tripped watch is said before every reason that there's no drift, or no t
   report = watched(mix(reference), mix(recent), watches)
   expect report.verdict == :watch_tripped
 }
+
+test "a summary has a line for a tripped watch, just before its movers" {
+  expect watched(codes(), outage(), [server_errors]).summary() == """
+    Alert (a watch has tripped): distance 7.9%, p < 0.0001
+      items: 10,000 recent, 100,000 in the reference
+      tripped: server errors 0.100% -> 8.000% (503)
+      movers: 503 0.0% -> 7.8%, 200 97.0% -> 89.3%, 404 2.9% -> 2.7%, 500 0.1% -> 0.2%
+      new: 503 (780)
+    """
+}
+
+test "with drift, a summary still has a line for each tripped watch, and for no other" {
+  lines = meltdown_report().summary().lines()
+  expect lines[2] == "  responsible: 200, 502"
+  expect lines[3] == "  tripped: all errors 3.000% -> 30.000% (502, 500)"
+  expect lines[4] == "  tripped: server errors 0.100% -> 27.100% (502, 500)"
+  expect lines[5].starts_with("  movers: ")
+}
+
+test "a summary cuts a watch's categories short, but leaves out no tripped watch" {
+  expect payments_report().summary().lines()[2]
+    == "  tripped: payments 1.000% -> 3.000% (e0, e1, e2, e3, e4 and 95 more)"
+
+  lines = meltdown_report().summary(1).lines()
+  expect lines[3] == "  tripped: all errors 3.000% -> 30.000% (502 and 1 more)"
+  expect lines[4] == "  tripped: server errors 0.100% -> 27.100% (502 and 1 more)"
+}
+
+test "a summary rounds a watch's shares to the nearest" {
+  report = watched(mix([("200", 200), ("404", 100)]), mix([("200", 100), ("404", 200)]), [missing])
+  expect report.summary().lines()[3] == "  tripped: missing 33.333% -> 66.667% (404)"
+}
+
+test "a summary quotes a watch's name, and its categories, as it does any category" {
+  (text, shown) = each(
+    ("", `""`),
+    ("DE ", `"DE "`),
+    ("x\nNo drift", `"x\u{a}No drift"`),
+    ("(rare categories)", `"(rare categories)"`),
+  )
+
+  watch = Watch<Text> { name: text, categories: [text] }
+  report = watched(codes(), mix([("200", 9700), ("404", 250), (text, 50)]), [watch])
+  expect report.summary().lines()[2] == "  tripped: {shown} 0.000% -> 0.500% ({shown})"
+}
