@@ -43,6 +43,7 @@ pub type Counts = significance.Counts
 pub type Monitor<C: Key + Copy + Owned> {
   pub readonly reference: Mix<C>,
   pub readonly thresholds: Thresholds,
+  pub readonly watches: Watches<C>,
   window: Window<C>,
 }
 
@@ -79,7 +80,16 @@ pub fn Monitor.new(
     fail :span_too_small
   }
 
-  Monitor { reference, thresholds, window: Window<C>.new(span) }
+  Monitor { reference, thresholds, watches: Watches<C>.empty(), window: Window<C>.new(span) }
+}
+
+// Replaces the monitor's watches, of which it starts with none. The live blocks are kept.
+pub fn Monitor.set_watches(edit self, take watches: Watches<C>) fails WatchError {
+  if watches.list.first_where(watch => watch.cannot_fall(@reference)) is some(watch) {
+    fail :cannot_fall(watch.name)
+  }
+
+  @watches = watches
 }
 
 // Counts one item. If the newest block is full, it rotates first.
@@ -113,9 +123,9 @@ pub fn Monitor.recent(self) -> Mix<C> {
 pub fn Monitor.report(self) -> Report<C> {
   claim never panics except [too_many_items]
   claim terminates
-  claim identical(result, report.compare(@reference, @recent(), @thresholds))
+  claim identical(result, report.compare(@reference, @recent(), @thresholds, @watches))
 
-  compare(@reference, @recent(), @thresholds)
+  compare(@reference, @recent(), @thresholds, @watches)
 }
 
 // Compares two mixes that have already been counted.

@@ -1,5 +1,6 @@
 // Says which categories to watch, and how far they may move.
 
+import ./mix { Mix }
 import ./numbers { Fraction }
 
 pub type Direction = rise | fall | either
@@ -17,14 +18,21 @@ pub data Watch<C> {
   min_factor: Factor = 1,
 }
 
-// Each case holds the name of the watch.
-pub type WatchError = no_categories(Text) | duplicate_name(Text)
+// Whether it's for a fall in a share that's already 0, so that it could never trip.
+internal fn Watch.cannot_fall<C: Key + Copy + Owned>(self, reference: Mix<C>) -> Bool {
+  @direction is :fall and @categories.all(category => reference.count_of(category) == 0)
+}
+
+// Each case holds the name of the watch. Only a monitor gives `cannot_fall`.
+pub type WatchError = no_categories(Text) | duplicate_name(Text) | cannot_fall(Text)
 
 pub WatchError is Shown {
   fn text(self) -> Text {
     match self {
       :no_categories(name) => "the watch \"{name}\" has no categories"
       :duplicate_name(name) => "more than one watch is named \"{name}\""
+      :cannot_fall(name) =>
+        "the watch \"{name}\" is for a fall, but the reference has none of its categories"
     }
   }
 }

@@ -26,6 +26,8 @@ test "the first watch that's at fault is the one that's named" {
 test "each error's text has the watch's name" {
   expect "{WatchError.no_categories("idle")}" == `the watch "idle" has no categories`
   expect "{WatchError.duplicate_name("missing")}" == `more than one watch is named "missing"`
+  expect "{WatchError.cannot_fall("gateways")}"
+    == `the watch "gateways" is for a fall, but the reference has none of its categories`
 }
 
 test "a watch has the defaults and the range that README.md gives" {

@@ -1,8 +1,8 @@
 // Tries watches through the interface that users see.
 
 import drift {
-  Counts, Direction, Mix, Report, Thresholds, Verdict, Watch, WatchEntry, WatchStatus, Watches,
-  compare,
+  Counts, Direction, Mix, Monitor, Report, Span, Thresholds, Verdict, Watch, WatchEntry,
+  WatchStatus, Watches, compare,
 }
 
 fn mix(counts: [(Text, Int)]) -> Mix<Text> { Mix.of_counts(Map.of_pairs(counts)) }
@@ -313,4 +313,61 @@ test "a summary quotes a watch's name, and its categories, as it does any catego
   watch = Watch<Text> { name: text, categories: [text] }
   report = watched(codes(), mix([("200", 9700), ("404", 250), (text, 50)]), [watch])
   expect report.summary().lines()[2] == "  tripped: {shown} 0.000% -> 0.500% ({shown})"
+}
+
+fn feed(edit monitor: Monitor<Text>, counts: [(Text, Int)]) -> Report<Text> {
+  for (category, count) in counts {
+    for _ in 0..count { monitor.add(category) }
+  }
+
+  monitor.report()
+}
+
+fn state_of(entry: WatchEntry<Text>) -> (WatchStatus, Int, Int) {
+  (entry.status, entry.counts.reference, entry.counts.recent)
+}
+
+test "a monitor's watch trips once there are enough items, and clears as they rotate out" {
+  var monitor = Monitor.new(codes(), Span { blocks: 2, block_size: 500 })
+  monitor.set_watches(Watches.of([server_errors]))
+  first = monitor.report().watches[0]
+  expect state_of(first) == (:too_few_items, 100, 0)
+  expect first.reference_share == 0.0 and first.recent_share == 0.0 and first.p_value == 1.0
+
+  early = feed(edit monitor, [("503", 50)])
+  expect early.watches[0].status == :too_few_items and early.verdict == :too_few_items
+
+  full = feed(edit monitor, [("200", 930), ("404", 20)])
+  expect state_of(full.watches[0]) == (:tripped, 100, 50) and full.verdict == :watch_tripped
+
+  later = feed(edit monitor, [("200", 970), ("404", 29), ("500", 1)])
+  expect state_of(later.watches[0]) == (:not_large, 100, 1) and not later.has_alarm()
+}
+
+const gateways = Watch<Text> { name: "gateways", categories: ["502", "503"], direction: :fall }
+
+test "a monitor refuses a watch for a fall in categories that its reference lacks" {
+  var monitor = Monitor.new(codes())
+  monitor.set_watches(Watches.of([Watch { ..gateways, direction: each(:rise, :either) }]))
+  monitor.set_watches(Watches.of([Watch { ..gateways, categories: ["500", "503"] }]))
+
+  before = monitor.watches.list
+  expect monitor.set_watches(Watches.of([
+    missing,
+    gateways,
+    Watch { ..gateways, name: "again" },
+  ])) fails :cannot_fall("gateways")
+  expect monitor.watches.list == before
+}
+
+test "a one-off comparison takes a watch that a monitor refuses" {
+  expect watched(codes(), outage(), [gateways]).watches[0].status == :not_large
+}
+
+test "new watches replace a monitor's old ones, and see the items that it already has" {
+  var monitor = Monitor.new(codes())
+  expect feed(edit monitor, [("200", 920), ("404", 30), ("503", 50)]).watches.is_empty()
+  monitor.set_watches(Watches.of([missing]))
+  monitor.set_watches(Watches.of([server_errors]))
+  expect monitor.report().watches.map(entry => state_of(entry)) == [(:tripped, 100, 50)]
 }
