@@ -1,14 +1,21 @@
 // Works out a whole report slowly, from README.md and the textbook formulas, and compares it with
 // the package's under many thresholds. It must share no code with the package.
 
-import drift { Group, Mix, Report, Thresholds, Verdict, compare }
+import drift {
+  Direction, Group, Mix, Report, Thresholds, Verdict, Watch, WatchStatus, Watches, compare,
+}
 import math { pi }
 import random { Rng }
 
 // A group's items in the reference and in the recent mix.
 data Row { group: Group<Int>, before: Int, after: Int }
 
-data Study { before: List<Int>, after: List<Int>, thresholds: Thresholds }
+data Study {
+  before: List<Int>,
+  after: List<Int>,
+  thresholds: Thresholds,
+  watches: List<Watch<Int>>,
+}
 
 // In the order that they first appeared, with the reference's first.
 fn Study.categories(self) -> List<Row> {
@@ -45,10 +52,13 @@ fn Study.chernoff_bound(self, row: Row) -> F64 {
   (-cells(row, @before.sum(), @after.sum()).sum(cell => log_ratio(cell.0, cell.1))).exp()
 }
 
-fn Study.own_p_value(self, row: Row) -> F64 {
+fn Study.two_sided(self, row: Row) -> F64 {
   others = Row { ..row, before: @before.sum() - row.before, after: @after.sum() - row.after }
-  two_sided = 2.0 * min(@chernoff_bound(row), @chernoff_bound(others))
-  min(1.0, two_sided * F64(@categories().size + 1) / 0.5)
+  2.0 * min(@chernoff_bound(row), @chernoff_bound(others))
+}
+
+fn Study.own_p_value(self, row: Row) -> F64 {
+  min(1.0, @two_sided(row) * F64(@categories().size + 1) / 0.5)
 }
 
 // One less the power series of the lower incomplete gamma function.
@@ -129,11 +139,53 @@ fn Study.passes_a_check(self, groups: [Row]) -> Bool {
     or @distance(groups) >= @thresholds.min_distance.hypot(@chance_distance(groups))
 }
 
+// The rows of a watch's categories, in its order. Those that neither mix has are left out.
+fn Study.members(self, watch: Watch<Int>) -> List<Row> {
+  @categories()
+    .filter(row => watch.categories.any(category => row.group == :category(category)))
+    .sorted_by(
+      row => watch.categories.find_where(category => row.group == :category(category)) else 0
+    )
+}
+
+fn Study.watched(self, watch: Watch<Int>) -> Row {
+  rows = @members(watch)
+  Row { group: :pooled, before: rows.sum(row => row.before), after: rows.sum(row => row.after) }
+}
+
+fn Study.shift(self, row: Row) -> F64 { F64(@rise(row).abs()) / F64(@whole()) }
+
+fn Study.watch_p_value(self, watch: Watch<Int>) -> F64 {
+  min(1.0, @two_sided(@watched(watch)) * F64(@watches.size))
+}
+
+fn Study.status(self, watch: Watch<Int>) -> WatchStatus {
+  if min(@before.sum(), @after.sum()) < @thresholds.min_items { return :too_few_items }
+  row = @watched(watch)
+  way = if @rise(row) > 0 { Direction.rise } else { Direction.fall }
+  if @rise(row) == 0 or (watch.direction != way and watch.direction != :either) {
+    return :not_large
+  }
+
+  if @shift(row) < watch.min_shift { return :not_large }
+  shares = [row.before * @after.sum(), row.after * @before.sum()].sorted()
+  if shares[0] > 0 and shares[1] / shares[0] < watch.min_factor { return :not_large }
+  if @watch_p_value(watch) > @thresholds.max_p_value { :not_significant } else { :tripped }
+}
+
+fn Study.responsible_for(self, watch: Watch<Int>) -> List<Row> {
+  if @status(watch) != :tripped { return [] }
+  way = @rise(@watched(watch)).sign()
+  rows = @members(watch).filter(row => @rise(row).sign() == way).sorted_by(row => -@rise(row).abs())
+  rows.filter(row => 2 * @rise(row).abs() >= @rise(rows[0]).abs())
+}
+
 fn Study.verdict(self, groups: [Row]) -> Verdict {
   if min(@before.sum(), @after.sum()) < @thresholds.min_items { return :too_few_items }
   is_large = @distance(groups) >= @thresholds.min_distance
   meets_thresholds = is_large and @p_value(groups) <= @thresholds.max_p_value
   if meets_thresholds and @passes_a_check(groups) { return :drift }
+  if @watches.any(watch => @status(watch) == :tripped) { return :watch_tripped }
   if groups.all(row => row.group is :pooled) { return :too_sparse }
   if @new_share() > 0.0 and @new_share() >= @thresholds.min_distance { return :too_many_new }
   if meets_thresholds { return :too_noisy }
@@ -192,7 +244,25 @@ fn random_study(edit rng: Rng) -> Study {
     min_expected: one_of(edit rng, [1, 3, 5, 8, 20]),
   }
 
-  Study { before, after, thresholds }
+  var watches = List<Watch<Int>>()
+  for at in 0..one_of(edit rng, [0, 0, 1, 2, 5]) {
+    watches.push(random_watch(edit rng, "watch {at}", before.size))
+  }
+
+  Study { before, after, thresholds, watches }
+}
+
+// Its categories may repeat, and may be in neither mix.
+fn random_watch(edit rng: Rng, name: Str, known: Size) -> Watch<Int> {
+  var categories = List<Int>()
+  for _ in 0..one_of(edit rng, [1, 2, 4, 12]) { categories.push(rng.below(known + 1)) }
+  Watch {
+    name,
+    categories,
+    direction: one_of(edit rng, Direction.all),
+    min_shift: one_of(edit rng, [0.0, 0.0, 0.02, 0.1, 0.25]),
+    min_factor: one_of(edit rng, [1, 1, 2, 3, 1000]),
+  }
 }
 
 fn mix_of(counts: [Int]) -> Mix<Int> {
@@ -205,7 +275,8 @@ test "a report is the one that the plain version works out" (seed: u32) {
   var rng = random.new(seed)
   for _ in 0..30 {
     study = random_study(edit rng)
-    report = compare(mix_of(study.before), mix_of(study.after), study.thresholds)
+    watches = Watches.of(study.watches)
+    report = compare(mix_of(study.before), mix_of(study.after), study.thresholds, watches)
     groups = study.ranked_groups()
 
     expect report.movers.map(mover => mover.group) == groups.map(row => row.group)
@@ -221,5 +292,33 @@ test "a report is the one that the plain version works out" (seed: u32) {
     expect report.verdict == study.verdict(groups)
     expect report.responsible.map(mover => mover.group)
       == study.responsible(groups).map(row => row.group)
+
+    expect report.watches.map(entry => entry.name) == study.watches.map(watch => watch.name)
+    for at, entry in report.watches {
+      watch = study.watches[at]
+      row = study.watched(watch)
+      expect entry.counts.reference == row.before and entry.counts.recent == row.after
+      expect is_close(entry.reference_share, F64(row.before) / F64(study.before.sum()))
+      expect is_close(entry.recent_share, F64(row.after) / F64(study.after.sum()))
+      expect is_close(entry.shift, study.shift(row))
+      expect is_close(entry.p_value, study.watch_p_value(watch))
+      expect entry.status == study.status(watch)
+      expect entry.responsible.map(category => Group<Int>.category(category))
+        == study.responsible_for(watch).map(member => member.group)
+    }
+  }
+}
+
+test "watches change nothing else in a report, but for the verdict when one trips" (seed: u32) {
+  var rng = random.new(seed)
+  for _ in 0..30 {
+    study = random_study(edit rng)
+    plain = compare(mix_of(study.before), mix_of(study.after), study.thresholds)
+    watches = Watches.of(study.watches)
+    report = compare(mix_of(study.before), mix_of(study.after), study.thresholds, watches)
+
+    expect Report { ..report, verdict: plain.verdict, watches: [] } == plain
+    is_alert = not plain.has_drifted() and report.watches.any(entry => entry.status == :tripped)
+    expect report.verdict == if is_alert { :watch_tripped } else { plain.verdict }
   }
 }
