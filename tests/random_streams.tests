@@ -1,6 +1,6 @@
 // Draws seeded random samples, to check how often the package is wrong about them.
 
-import drift { Mix, Report, Thresholds, compare }
+import drift { Mix, Report, Thresholds, Watch, Watches, compare }
 import random { Rng }
 
 fn sample(edit rng: Rng, weights: [F64], size: Size) -> Mix<Int> {
@@ -146,4 +146,69 @@ test "a strict max_p_value is kept to for a category that's only just common" {
 
 fn split(count: Int, total: Int) -> Mix<Int> {
   Mix.of_counts(Map.of_pairs([(0, count), (1, total - count)]))
+}
+
+// Each category has a watch to itself, and another with the next two. Without the correction for
+// their number, so many watches would raise several times too many alarms.
+test "an unchanged stream trips a watch no more often than max_p_value allows, however many" {
+  set_time_limit(120s)
+  (weights, reference_size, recent_size) = each(
+    (even(2), 200, 200),
+    (even(100), 2000, 2000),
+    (even(100), 4000, 200),
+    (even(100), 200, 4000),
+    (long_tail(100), 4000, 300),
+  )
+
+  watches = Watches.of(List.filled_by(2 * weights.size, i => Watch<Int> {
+    name: "watch {i}",
+    categories: List.filled_by(1 + 2 * (i % 2), offset => i / 2 + offset),
+  }))
+
+  var rng = random.new(6), false_alarms = 0
+  for _ in 0..500 {
+    reference = sample(edit rng, weights, reference_size)
+    recent = sample(edit rng, weights, recent_size)
+    report = compare(reference, recent, Thresholds { max_p_value: 0.02 }, watches)
+    if report.watches.any(entry => entry.has_tripped()) { false_alarms += 1 }
+  }
+
+  expect false_alarms <= 10
+}
+
+fn binomial_chances(trials: Size, share: F64) -> List<F64> {
+  var chances: List<F64> = [(1.0 - share).powi(trials)]
+  for count in 0..trials {
+    chances.push(chances[count] * F64(trials - count) / F64(count + 1) * share / (1.0 - share))
+  }
+
+  chances
+}
+
+// This adds up the chance of every pair of counts that trips the first watch. If each watch keeps
+// to its part of max_p_value, together they keep to the whole, however they overlap.
+test "a watch keeps to its part of a strict max_p_value, even on a rare category" {
+  set_time_limit(120s)
+  max_p_value = each(0.5, 1e-2, 1e-9)
+  (reference_size, recent_size) = each((60, 60), (200, 20), (20, 200))
+  watches =
+    Watches.of(List.filled_by(each(1, 4), i => Watch<Int> { name: "watch {i}", categories: [i] }))
+  thresholds = Thresholds { min_items: 1, max_p_value }
+
+  shares = [0.002, 0.05, 0.5]
+  before = shares.map(share => binomial_chances(reference_size, share))
+  after = shares.map(share => binomial_chances(recent_size, share))
+  var alarm_chances = List.filled(shares.size, 0.0)
+  for reference in 0..=reference_size {
+    for recent in 0..=recent_size {
+      report =
+        compare(split(reference, reference_size), split(recent, recent_size), thresholds, watches)
+      if not report.watches[0].has_tripped() { continue }
+      for at in 0..shares.size {
+        alarm_chances[at] += before[at][reference] * after[at][recent]
+      }
+    }
+  }
+
+  for chance in alarm_chances { expect 0.0 < chance <= max_p_value / F64(watches.list.size) }
 }
