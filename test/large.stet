@@ -1,6 +1,6 @@
 // Runs the package at the size of a busy pipeline, through the interface that its users see.
 
-import drift { Mix, Monitor, Span, compare }
+import drift { Mix, Monitor, Span, Watch, Watches, compare }
 
 fn check(is_right: Bool, what: Str, started: MonotonicTime) {
   if not is_right { panic("wrong answer for {what}") }
@@ -49,8 +49,37 @@ fn many_blocks() {
   check(is_right, "3 million unique items through 100,000 blocks", started)
 }
 
+// One watch has every category that's new, and each of the others has ten of the reference's.
+fn many_watches() {
+  var reference = Mix<Int>.new()
+  for category in 0..1_000_000 { reference.add(category, 100) }
+
+  started = Clock.monotonic()
+  var watches = List.filled_by(100_000, i => Watch<Int> {
+    name: "watch {i}",
+    categories: List.filled_by(10, offset => 10 * i + offset),
+    direction: :fall,
+  })
+
+  watches.push(Watch { name: "new", categories: List.filled_by(1_000_000, i => 1_000_000 + i) })
+
+  var monitor = Monitor.new(reference, Span { blocks: 1, block_size: none })
+  monitor.set_watches(Watches.of(watches))
+  for category in 1_000_000..2_000_000 { monitor.add(category) }
+  for category in 0..500_000 {
+    for _ in 0..10 { monitor.add(category) }
+  }
+
+  report = monitor.report()
+  is_right = report.watches.count(entry => entry.has_tripped()) == 50_001
+    and report.watches[100_000].responsible.size == 1_000_000
+    and report.summary().lines().count(line => line.starts_with("  tripped: ")) == 50_001
+  check(is_right, "100,000 watches on 2 million categories", started)
+}
+
 fn main() {
   long_stream()
   many_categories()
   many_blocks()
+  many_watches()
 }
