@@ -72,6 +72,7 @@ pub fn Monitor.new(
   claim if succeeds {
     identical(result.reference, old reference)
       and identical(result.thresholds, thresholds)
+      and result.watches.list.is_empty()
       and identical(result.window, Window<C>.new(span))
   }
 
@@ -85,6 +86,17 @@ pub fn Monitor.new(
 
 // Replaces the monitor's watches, of which it starts with none. The live blocks are kept.
 pub fn Monitor.set_watches(edit self, take watches: Watches<C>) fails WatchError {
+  claim never panics
+  claim fails == any watch in (old watches).list {
+    watch.direction is :fall
+      and every category in watch.categories { not @reference.counts.has(category) }
+  }
+
+  claim identical(
+    self,
+    if succeeds { Monitor { ..old self, watches: old watches } } else { old self },
+  )
+
   if watches.list.first_where(watch => watch.cannot_fall(@reference)) is some(watch) {
     fail :cannot_fall(watch.name)
   }

@@ -10,7 +10,7 @@ import ./pooling {
   Group, category_count, is_common, is_expected, own_p_value, pool, side_by_side, stands_alone,
 }
 import ./significance { Counts, as_p_value, chi_square_test }
-import ./tripping { WatchEntry, watch_entries }
+import ./tripping { WatchEntry, are_entries_for, watch_entries }
 import ./turnover {
   Tally, is_most_frequent_first, items_only_in, lists_only_in, only_in, total_count,
 }
@@ -91,6 +91,14 @@ internal fn compare<C: Key + Copy + Owned>(
   claim if result.verdict is :not_large | :not_significant and result.newcomers.size > 0 {
     ratio(i128(items_only_in(recent, reference)), recent.total) < thresholds.min_distance
   }
+
+  claim are_entries_for(
+    result.watches, watches, reference, recent, thresholds.min_items, thresholds.max_p_value,
+  )
+
+  // Nothing else in the report can hide a tripped watch, and nothing but drift or a watch alarms.
+  claim result.has_alarm()
+    == (result.has_drifted() or any entry in result.watches { entry.status is :tripped })
 
   claim has_true_verdict(result, thresholds)
   claim result.has_drifted() == (result.responsible.size > 0)
@@ -179,6 +187,20 @@ internal fn compare<C: Key + Copy + Owned>(
   }
 
   report
+}
+
+// Watches change nothing in a report but their own entries, and a verdict that gives way to theirs.
+pub proof fn watches_change_nothing_else<C: Key + Copy + Owned>(
+  reference: Mix<C>,
+  recent: Mix<C>,
+  thresholds: Thresholds,
+  watches: Watches<C>,
+) {
+  spec plain = compare(reference, recent, thresholds)
+  spec watched = compare(reference, recent, thresholds, watches)
+  claim watched.has_drifted() == plain.has_drifted()
+  claim watched.verdict is :watch_tripped or watched.verdict == plain.verdict
+  claim identical(Report { ..watched, verdict: plain.verdict, watches: plain.watches }, plain)
 }
 
 fn movers_between<C: Key + Copy + Owned>(

@@ -1,9 +1,10 @@
 // Measures how far a watch's categories moved together, and decides whether that trips it.
 
 import ./mix { Mix }
-import ./numbers { Fraction, Positive, ratio }
+import ./movers { gap }
+import ./numbers { Fraction, Positive, is_ratio, ratio }
 import ./significance { Counts, as_p_value, scaled_change, split_chance }
-import ./watches { Direction, Watch, Watches }
+import ./watches { Watch, Watches }
 
 // The first of these that applies.
 pub type WatchStatus =
@@ -39,6 +40,10 @@ internal fn watch_entries<C: Key + Copy + Owned>(
   min_items: Positive,
   max_p_value: Fraction,
 ) -> List<WatchEntry<C>> {
+  claim never panics
+  claim terminates
+  claim are_entries_for(result, watches, reference, recent, min_items, max_p_value)
+
   tests = watches.list.size
   watches.list.map(watch => entry_for(watch, reference, recent, tests, min_items, max_p_value))
 }
@@ -51,8 +56,15 @@ fn entry_for<C: Key + Copy + Owned>(
   min_items: Positive,
   max_p_value: Fraction,
 ) -> WatchEntry<C> {
+  claim never panics
+  claim terminates
+  claim is_entry_for(result, watch, reference, recent, tests, min_items, max_p_value)
+
   totals = Counts { reference: reference.total, recent: recent.total }
   categories = Set.of(watch.categories).into_list()
+  prove every category: C { categories.has(category) == watch.categories.has(category) }
+  prove items_in(reference, categories) == items_in(reference, watch.categories)
+  prove items_in(recent, categories) == items_in(recent, watch.categories)
   counts = Counts {
     reference: count_in(reference, categories),
     recent: count_in(recent, categories),
@@ -87,11 +99,20 @@ fn entry_for<C: Key + Copy + Owned>(
 }
 
 fn count_in<C: Key + Copy + Owned>(mix: Mix<C>, categories: [C]) -> Size {
+  proved require categories.all_distinct(category => category)
+
+  claim never panics
+  claim result == items_in(mix, categories)
+
+  proof distinct_counts_add_up(mix, categories)
   categories.sum(category => mix.count_of(category))
 }
 
 // The shares are multiplied by both totals, so that the direction and the factor are exact.
 fn is_large<C>(watch: Watch<C>, counts: Counts, totals: Counts, shift: Fraction) -> Bool {
+  claim never panics
+  claim result == is_large_move(watch, counts, totals, shift)
+
   before = i128(counts.reference) * totals.recent
   after = i128(counts.recent) * totals.reference
   is_watched = match watch.direction {
@@ -131,4 +152,101 @@ fn advance<C: Key + Copy + Owned>(
   counts = Counts { reference: reference.count_of(category), recent: recent.count_of(category) }
   change = scaled_change(counts, Counts { reference: reference.total, recent: recent.total })
   if is_rise { change } else { -change }
+}
+
+internal spec fn are_entries_for<C: Key + Copy + Owned>(
+  entries: [WatchEntry<C>],
+  watches: Watches<C>,
+  reference: Mix<C>,
+  recent: Mix<C>,
+  min_items: Int,
+  max_p_value: F64,
+) -> Bool {
+  entries.size == watches.list.size and every at, watch in watches.list {
+    is_entry_for(entries[at], watch, reference, recent, watches.list.size, min_items, max_p_value)
+  }
+}
+
+// Whether an entry says what README.md says that it does.
+spec fn is_entry_for<C: Key + Copy + Owned>(
+  entry: WatchEntry<C>,
+  watch: Watch<C>,
+  reference: Mix<C>,
+  recent: Mix<C>,
+  tests: Size,
+  min_items: Int,
+  max_p_value: F64,
+) -> Bool {
+  opaque
+
+  claim if result and entry.status is :tripped {
+    reference.total >= min_items and recent.total >= min_items
+  }
+
+  totals = Counts { reference: reference.total, recent: recent.total }
+  has_enough = reference.total >= min_items and recent.total >= min_items
+  is_move_large = is_large_move(watch, entry.counts, totals, entry.shift)
+  is_significant = entry.p_value <= max_p_value
+  entry.name == watch.name
+    and entry.counts.reference == items_in(reference, watch.categories)
+    and entry.counts.recent == items_in(recent, watch.categories)
+    and is_measured(entry, totals, tests)
+    and match entry.status {
+      :too_few_items => not has_enough
+      :not_large => has_enough and not is_move_large
+      :not_significant => has_enough and is_move_large and not is_significant
+      :tripped => has_enough and is_move_large and is_significant
+    }
+}
+
+// Whether an entry's shares, shift and p-value are those of its counts.
+spec fn is_measured<C>(entry: WatchEntry<C>, totals: Counts, tests: Size) -> Bool {
+  counts = entry.counts
+  if totals.reference == 0 or totals.recent == 0 {
+    return entry.reference_share == 0.0
+      and entry.recent_share == 0.0
+      and entry.shift == 0.0
+      and entry.p_value == 1.0
+  }
+
+  if counts.reference > totals.reference or counts.recent > totals.recent { return false }
+  bound = split_chance(counts, totals) * F64(tests) * 2.0
+  is_ratio(entry.reference_share, counts.reference, totals.reference)
+    and is_ratio(entry.recent_share, counts.recent, totals.recent)
+    and is_ratio(entry.shift, gap(counts, totals), totals.reference * totals.recent)
+    and entry.p_value == if 0.0 <= bound < 1.0 { bound } else { 1.0 }
+}
+
+spec fn is_large_move<C>(watch: Watch<C>, counts: Counts, totals: Counts, shift: F64) -> Bool {
+  before = counts.reference * totals.recent
+  after = counts.recent * totals.reference
+  is_large_rise = after > before and after >= watch.min_factor * before
+  is_large_fall = before > after and before >= watch.min_factor * after
+  shift >= watch.min_shift
+    and ((is_large_rise and watch.direction != :fall)
+      or (is_large_fall and watch.direction != :rise))
+}
+
+// How many of a mix's items are in any of these categories.
+spec fn items_in<C: Key + Copy + Owned>(mix: Mix<C>, categories: [C]) -> Int {
+  claim 0 <= result <= mix.total
+
+  mix.counts.entry_list().sum(entry => if categories.has(entry.key) { entry.value } else { 0 })
+}
+
+proof fn distinct_counts_add_up<C: Key + Copy + Owned>(mix: Mix<C>, categories: [C]) {
+  require categories.all_distinct(category => category)
+
+  claim categories.sum(category => mix.count_of(category)) == items_in(mix, categories)
+
+  if categories.last() is some(last) {
+    front = categories[..categories.size - 1]
+    distinct_counts_add_up(mix, front)
+    entries = mix.counts.entry_list()
+    prove entries.sum(entry => if entry.key == last { entry.value } else { 0 })
+      == mix.count_of(last)
+    prove items_in(mix, categories)
+      == items_in(mix, front)
+        + entries.sum(entry => if entry.key == last { entry.value } else { 0 })
+  }
 }

@@ -43,8 +43,20 @@ pub type Watches<C: Key + Copy + Owned> { pub readonly list: List<Watch<C>> }
 pub fn Watches.empty() -> Watches<C> { Watches { list: [] } }
 
 pub fn Watches.of(list: [Watch<C>]) -> Watches<C> fails WatchError {
+  claim never panics
+  claim succeeds
+    == ((every watch in list { watch.categories.size > 0 })
+      and list.all_distinct(watch => watch.name))
+  claim if succeeds { identical(result.list, list) }
+
   var names = Set<Text>()
-  for watch in list {
+  for at, watch in list {
+    invariant every name: Text {
+      names.has(name) == any each in list[..at] { each.name == name }
+    }
+
+    invariant list[..at].all_distinct(each => each.name)
+
     if watch.categories.is_empty() { fail :no_categories(watch.name) }
     if not names.add(watch.name) { fail :duplicate_name(watch.name) }
   }
