@@ -92,6 +92,9 @@ fn entry_for<C: Key + Copy + Owned>(
 
   if entry.has_tripped() {
     is_rise = scaled_change(counts, totals) > 0
+    proof moves_add_up(categories, reference, recent, is_rise)
+    proof distinct_counts_add_up(reference, categories)
+    proof distinct_counts_add_up(recent, categories)
     entry.responsible = responsible(categories, reference, recent, is_rise)
   }
 
@@ -127,18 +130,48 @@ fn is_large<C>(watch: Watch<C>, counts: Counts, totals: Counts, shift: Fraction)
 }
 
 // Returns the categories that moved the way that their watch did, and at least half as far as the
-// biggest of those. The biggest comes first, and ties keep their order.
+// biggest of those, which comes first.
 fn responsible<C: Key + Copy + Owned>(
   categories: [C],
   reference: Mix<C>,
   recent: Mix<C>,
   is_rise: Bool,
 ) -> List<C> {
-  biggest =
-    categories.map(category => advance(category, reference, recent, is_rise)).max() else return []
-  categories
-    .filter(category => 2 * advance(category, reference, recent, is_rise) >= biggest)
-    .sorted_by(category => -advance(category, reference, recent, is_rise))
+  proved require categories.all_distinct(category => category)
+  proved require categories.sum(category => moved(category, reference, recent, is_rise)) > 0
+
+  claim never panics
+  claim names_responsible(result, categories, reference, recent, is_rise)
+
+  advances = categories.map(category => advance(category, reference, recent, is_rise))
+  biggest = advances.max() else panic("a watch that moved has categories")
+  prove every category in categories { moved(category, reference, recent, is_rise) <= biggest }
+  prove any category in categories { moved(category, reference, recent, is_rise) == biggest }
+  prove biggest > 0
+
+  large =
+    categories.filter(category => 2 * advance(category, reference, recent, is_rise) >= biggest)
+  prove large.all_distinct(category => category)
+  prove every category: C {
+    large.has(category)
+      == (categories.has(category) and 2 * moved(category, reference, recent, is_rise) >= biggest)
+  }
+
+  biggest_first(large, reference, recent, is_rise)
+}
+
+// Ties keep their order.
+fn biggest_first<C: Key + Copy + Owned>(
+  categories: [C],
+  reference: Mix<C>,
+  recent: Mix<C>,
+  is_rise: Bool,
+) -> List<C> {
+  claim never panics
+  claim is_permutation(result, categories)
+  claim is_biggest_first(result, reference, recent, is_rise)
+
+  categories.sorted_by(category => -advance(category, reference, recent, is_rise))
 }
 
 // How far a category moved the way that its watch did, multiplied by both totals so that it's
@@ -149,6 +182,8 @@ fn advance<C: Key + Copy + Owned>(
   recent: Mix<C>,
   is_rise: Bool,
 ) -> i128 {
+  claim result == moved(category, reference, recent, is_rise)
+
   counts = Counts { reference: reference.count_of(category), recent: recent.count_of(category) }
   change = scaled_change(counts, Counts { reference: reference.total, recent: recent.total })
   if is_rise { change } else { -change }
@@ -197,6 +232,12 @@ spec fn is_entry_for<C: Key + Copy + Owned>(
       :not_significant => has_enough and is_move_large and not is_significant
       :tripped => has_enough and is_move_large and is_significant
     }
+    and if entry.status is :tripped {
+      is_rise = entry.counts.recent * reference.total > entry.counts.reference * recent.total
+      names_responsible(entry.responsible, watch.categories, reference, recent, is_rise)
+    } else {
+      entry.responsible.size == 0
+    }
 }
 
 // Whether an entry's shares, shift and p-value are those of its counts.
@@ -227,6 +268,52 @@ spec fn is_large_move<C>(watch: Watch<C>, counts: Counts, totals: Counts, shift:
       or (is_large_fall and watch.direction != :rise))
 }
 
+// Whether these are just the categories that README.md calls responsible, once each and with the
+// biggest first. There's always at least one.
+spec fn names_responsible<C: Key + Copy + Owned>(
+  named: [C],
+  categories: [C],
+  reference: Mix<C>,
+  recent: Mix<C>,
+  is_rise: Bool,
+) -> Bool {
+  named.size > 0
+    and named.all_distinct(category => category)
+    and is_biggest_first(named, reference, recent, is_rise)
+    and every category: C {
+      own = moved(category, reference, recent, is_rise)
+      named.has(category)
+        == (categories.has(category)
+          and own > 0
+          and every other in categories { 2 * own >= moved(other, reference, recent, is_rise) })
+    }
+}
+
+spec fn is_biggest_first<C: Key + Copy + Owned>(
+  named: [C],
+  reference: Mix<C>,
+  recent: Mix<C>,
+  is_rise: Bool,
+) -> Bool {
+  opaque
+  every i in 1..named.size {
+    moved(named[i - 1], reference, recent, is_rise) >= moved(named[i], reference, recent, is_rise)
+  }
+}
+
+// How far a category's share rose, or else fell, over the common denominator of both totals.
+spec fn moved<C: Key + Copy + Owned>(
+  category: C,
+  reference: Mix<C>,
+  recent: Mix<C>,
+  is_rise: Bool,
+) -> Int {
+  opaque
+  before = reference.count_of(category) * recent.total
+  after = recent.count_of(category) * reference.total
+  if is_rise { after - before } else { before - after }
+}
+
 // How many of a mix's items are in any of these categories.
 spec fn items_in<C: Key + Copy + Owned>(mix: Mix<C>, categories: [C]) -> Int {
   claim 0 <= result <= mix.total
@@ -248,5 +335,21 @@ proof fn distinct_counts_add_up<C: Key + Copy + Owned>(mix: Mix<C>, categories: 
     prove items_in(mix, categories)
       == items_in(mix, front)
         + entries.sum(entry => if entry.key == last { entry.value } else { 0 })
+  }
+}
+
+proof fn moves_add_up<C: Key + Copy + Owned>(
+  categories: [C],
+  reference: Mix<C>,
+  recent: Mix<C>,
+  is_rise: Bool,
+) {
+  spec before = categories.sum(category => reference.count_of(category)) * recent.total
+  spec after = categories.sum(category => recent.count_of(category)) * reference.total
+  claim categories.sum(category => moved(category, reference, recent, is_rise))
+    == if is_rise { after - before } else { before - after }
+
+  if categories.size > 0 {
+    moves_add_up(categories[..categories.size - 1], reference, recent, is_rise)
   }
 }
