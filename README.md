@@ -37,6 +37,45 @@ Drift: distance 30.0%, p < 0.0001
 A category can be any type that can be a Map's key: text, a number, a tuple, or your own record or
 variant. Floats can't, so put them in buckets first. `stet run demo/main.stet` runs a longer example.
 
+## Watches
+
+Server errors that go from 0.1% to 8% are too small a share to be drift, and rare codes are pooled. A
+*watch* gives the categories that you choose limits of their own:
+
+```stet
+import local/drift { Mix, Monitor, Watch, Watches }
+
+fn main() {
+  var reference = Mix<Int>.new()
+  reference.add(200, 97_000)
+  reference.add(404, 2900)
+  reference.add(500, 100)
+
+  var monitor = Monitor.new(reference)
+  monitor.set_watches(Watches.of([
+    Watch { name: "server errors", categories: [500, 502, 503], direction: :rise, min_shift: 0.01 },
+    Watch { name: "missing", categories: [404], min_factor: 2 },
+  ]))
+
+  for (code, count) in [(200, 8930), (404, 270), (500, 20), (503, 780)] {
+    for _ in 0..count { monitor.add(code) }
+  }
+
+  report = monitor.report()
+  if report.has_alarm() { Console.print(report.summary()) }
+}
+```
+```text
+Alert (a watch has tripped): distance 7.9%, p < 0.0001
+  items: 10,000 recent, 100,000 in the reference
+  tripped: server errors 0.100% -> 8.000% (503)
+  movers: 503 0.0% -> 7.8%, 200 97.0% -> 89.3%, 404 2.9% -> 2.7%, 500 0.1% -> 0.2%
+  new: 503 (780)
+```
+
+Drift and the watches each get `max_p_value`, so together they can raise twice as many false alarms.
+The watches share theirs, so each one that you add makes the others a little harder to trip.
+
 ## Calls
 
 | Call | What it does |
@@ -45,11 +84,15 @@ variant. Floats can't, so put them in buckets first. `stet run demo/main.stet` r
 | `mix.add(category, count = 1)` | Counts items. It fails for a negative count, or a total above 2^56. |
 | `mix.count_of(category)`, `mix.counts`, `mix.total` | Reads a mix. |
 | `Monitor.new(reference, span, thresholds)` | Starts watching. The last two have defaults. It fails if the reference or the span is too small ever to meet `min_items`. |
+| `Watches.of(list)` | Accepts a list of watches. It fails if one has no categories, or two have the same name. The error names the first watch that's at fault. |
+| `monitor.set_watches(watches)` | Replaces the monitor's watches, of which it starts with none. It fails in the same way if one is for a fall and the reference has none of its categories, as it could never trip. |
 | `monitor.add(category)` | Counts an item, in constant time (amortized). If the newest block is full, it rotates first. |
 | `monitor.rotate()` | Starts a new block now, and forgets the oldest if there would be too many. |
 | `monitor.recent()` | Returns the mix of the live blocks. |
 | `monitor.report()` | Compares that with the reference. It visits every category, so don't call it for each item. |
-| `compare(reference, recent, thresholds)` | Makes a report on two mixes, without a monitor. |
+| `compare(reference, recent, thresholds, watches)` | Makes a report on two mixes, without a monitor. The last two have defaults. It never fails. |
+| `report.has_drifted()` | Whether there's drift. |
+| `report.has_alarm()` | Whether there's drift or a tripped watch. |
 
 | Setting | Default | Meaning |
 |-|-|-|
@@ -57,8 +100,13 @@ variant. Floats can't, so put them in buckets first. `stet run demo/main.stet` r
 | `Span.block_size` | 1000 | How many items fill a block. To go by time, make it `none` and call `rotate` on a timer. |
 | `Thresholds.min_items` | 200 | Sample size: how many items each mix needs. |
 | `Thresholds.min_distance` | 0.1 | Distance: the share of items that must have changed category. An error code that grows from 0% to 5% is a distance of 0.05. It's also the share of new items that rules out "No drift". |
-| `Thresholds.max_p_value` | 0.01 | Significance: how often one report may take chance for a change. |
+| `Thresholds.max_p_value` | 0.01 | Significance: how often one report may take chance for a change. The watches together get as much again. |
 | `Thresholds.min_expected` | 5 | A category is pooled if the smaller mix would be expected to have fewer items of it. The chi-square test needs 5, even if this is lower. |
+| `Watch.name` | | What the report calls it. |
+| `Watch.categories` | | Their share is judged together. They needn't be in the reference, one that's listed twice counts once, and watches may overlap. |
+| `Watch.direction` | `:either` | `:rise`, `:fall` or `:either`. |
+| `Watch.min_shift` | 0 | How far the share must move, from 0 to 1. |
+| `Watch.min_factor` | 1 | The larger share must be at least this many times the smaller. It's a whole number up to 1,000, and a move from or to 0 meets any. |
 
 ## Reading a report
 
@@ -68,6 +116,7 @@ variant. Floats can't, so put them in buckets first. `stet run demo/main.stet` r
   |-|-|-|
   | `:too_few_items` | Can't tell | A mix has fewer than `min_items`. |
   | `:drift` | Drift | The distance and the p-value meet your thresholds, and the distance passes a check against chance. |
+  | `:watch_tripped` | Alert | A watch has tripped. The headline's distance and p-value are still the report's own. |
   | `:too_sparse` | Can't tell | Every category was pooled. |
   | `:too_many_new` | Can't tell | There's a newcomer, and `new_share` meets `min_distance`. |
   | `:too_noisy` | Can't tell | The distance and the p-value meet your thresholds, but the distance passes neither check. |
@@ -103,8 +152,26 @@ variant. Floats can't, so put them in buckets first. `stet run demo/main.stet` r
     list may be there by chance.
 - `newcomers` and `disappearances` list every category that only one mix has, most frequent first.
   A rare category may be on them by chance, so look at its count.
+- `watches` has an entry for each watch, in your order, with its `name` and:
+  - `counts`, which add up its categories, pooled or not, and `reference_share`, `recent_share` and
+    `shift`. If either mix is empty, those three are 0 and the p-value is 1.
+  - `p_value`: the bound on Fisher's exact test, times twice the number of watches, and at most 1.
+  - `status`, the first of these that applies. A move is *large* if the exact share moved in the watch's
+    direction, the shift meets `min_shift`, and the exact shares meet `min_factor`.
+
+    | Status | When |
+    |-|-|
+    | `:too_few_items` | A mix has fewer than `min_items`. |
+    | `:not_large` | The move isn't large. |
+    | `:not_significant` | The p-value is above `max_p_value`. |
+    | `:tripped` | Otherwise. `entry.has_tripped()` asks for this one. |
+
+  - `responsible`, which is empty unless it has tripped. Of its categories that moved the same way as
+    its total, these shifted at least half as far as the biggest, compared exactly. The biggest comes
+    first, and ties keep the watch's order.
 - `summary()` rounds the headline's distance down and its p-value up, so that neither seems to meet a
-  threshold that it missed. The movers' shares are rounded to the nearest.
+  threshold that it missed. The movers' shares are rounded to the nearest. So are those of the tripped
+  watches, which each get a line, with or without drift.
 
 The statistics assume that items are independent, so a bursty stream raises more false alarms, and so
 does asking for more reports. Chance adds to the distance too, when a small window is split among many
@@ -112,17 +179,17 @@ categories, and then a few stray newcomers can be enough for `:too_noisy`. A lar
 `min_expected` lessens that. Rare categories that only trade places with each other don't count as
 drift, even if they're most of the stream. If enough of them are new, the verdict is `:too_many_new`,
 but a change among those that the reference has isn't seen. So if the pool's share is large, "No drift"
-says little: look at `disappearances`, or use a larger window.
+says little: look at `disappearances`, use a larger window, or watch the categories that matter.
 
 ## What's proved
 
 The proofs are checked with Text or Int as the category, and suppose that memory doesn't run out.
 
-- **A report always comes back.** `compare` ends without a panic for any two mixes and thresholds, and
-  the distance and each share and p-value in its report are from 0 to 1. `chance_distance` is finite and
-  not negative. So a category that's missing from the reference can't give an infinite or undefined
-  score. Nor can `summary` or a monitor's `new`, `add`, `rotate` or `report` panic, unless its live
-  blocks come to hold more than 2^56 items.
+- **A report always comes back.** `compare` ends without a panic for any mixes, thresholds and watches,
+  and the distance and each share and p-value in its report are from 0 to 1. `chance_distance` is finite
+  and not negative. So a category that's missing from the reference can't give an infinite or undefined
+  score. Nor can `summary`, `Watches.of` or a monitor's `new`, `set_watches`, `add`, `rotate` or `report`
+  panic, unless its live blocks come to hold more than 2^56 items.
 - **Counts.** An item is counted once, in the newest block, and a rotation drops only the oldest block.
   The recent counts, and their total, add up exactly to those of the live blocks. `Mix.add`,
   `Mix.of_counts` and `Monitor.new` refuse just what the table of calls says, and a mix has the counts
@@ -147,6 +214,17 @@ The proofs are checked with Text or Int as the category, and suppose that memory
   striking a mover is, and that the rule picks the categories that really changed, are only tested.
 - **Newcomers and disappearances** are exactly the categories that only one mix has, each listed once
   with its count, most frequent first.
+- **Watches.** `Watches.of` and `set_watches` refuse just the lists that the table of calls says, and
+  keep the others as given. Each watch has an entry, in your order, with the exact counts of its
+  categories, and their shares and shift rounded down to 15 places. Its p-value is the bound for those
+  counts times twice the number of watches, and at most 1. The proof stops at what that bound works out.
+- **Tripping.** A watch trips exactly when both mixes have `min_items`, its move is large and its p-value
+  meets `max_p_value`. Any other status is the first in its table that applies. If one trips, the
+  verdict is `:drift` or `:watch_tripped`, whatever was pooled, and `has_alarm` is true exactly when
+  there's drift or a tripped watch. Only a tripped watch has responsible categories, and it has at least
+  one. They're those that the rule picks, once each and biggest first.
+- **Watches change nothing else.** With watches, a report is the same as without, but for their entries
+  and for `:watch_tripped` in place of a verdict other than `:drift`.
 - **Headlines.** Only the headline for `:drift` begins with "Drift", and each of the others begins as
   the table of verdicts says. That `summary` prints the right one is only tested.
 
@@ -164,9 +242,12 @@ The proofs are checked with Text or Int as the category, and suppose that memory
   approximation: with hundreds of categories that are only just common, the rate comes close to a
   `max_p_value` of 0.001, and passes a stricter one, by as much as 4 times at 1e-9. For those, raise
   `min_expected` to 20.
+- That an unchanged stream trips a watch no more often than `max_p_value` allows, on random streams with
+  up to 200 watches, and by exact sums down to 1e-9. Watches don't use the chi-square test.
+- Which watch an error names.
 - That a flood of a rare or new category is significant, that a group that didn't move is never named,
   the order of ties, and the text of the summary, with its rounding and quoting.
-- Speed. test/large.stet runs 20 million items (about 20 ns each), and a report on 1.2 million
-  categories (about half a second).
+- Speed. test/large.stet runs 20 million items (20 to 45 ns each, by the machine), a report on 1.2
+  million categories (under a second), and 100,000 watches on 2 million categories (under 3 seconds).
 
 **Checked on every call:** that each setting is in its range. One that isn't panics where it's made.
