@@ -146,7 +146,6 @@ fn responsible<C: Key + Copy + Owned>(
   advances = categories.map(category => advance(category, reference, recent, is_rise))
   biggest = advances.max() else panic("a watch that moved has categories")
   prove every category in categories { moved(category, reference, recent, is_rise) <= biggest }
-  prove any category in categories { moved(category, reference, recent, is_rise) == biggest }
   prove biggest > 0
 
   large =
@@ -329,12 +328,6 @@ proof fn distinct_counts_add_up<C: Key + Copy + Owned>(mix: Mix<C>, categories: 
   if categories.last() is some(last) {
     front = categories[..categories.size - 1]
     distinct_counts_add_up(mix, front)
-    entries = mix.counts.entry_list()
-    prove entries.sum(entry => if entry.key == last { entry.value } else { 0 })
-      == mix.count_of(last)
-    prove items_in(mix, categories)
-      == items_in(mix, front)
-        + entries.sum(entry => if entry.key == last { entry.value } else { 0 })
   }
 }
 

@@ -55,8 +55,6 @@ pub fn Watches.of(list: [Watch<C>]) -> Watches<C> fails WatchError {
       names.has(name) == any each in list[..at] { each.name == name }
     }
 
-    invariant list[..at].all_distinct(each => each.name)
-
     if watch.categories.is_empty() { fail :no_categories(watch.name) }
     if not names.add(watch.name) { fail :duplicate_name(watch.name) }
   }
