@@ -1,7 +1,10 @@
 # Notes
 
 ## Open questions about the spec
-None.
+- Should a single item be refused when the live blocks already hold 2^56? Only a batch is, since
+  `monitor.add` can't fail and the ticket for batches doesn't change that. Going past the limit with
+  single items panics, in that `add` or in the next `recent` or `report`. That used to take decades, and
+  one batch can now reach the limit.
 
 ## Rules that must always hold
 1. My recent counts add up exactly to the items in the live blocks.
@@ -24,6 +27,12 @@ None.
     then never told "No drift" or "Can't tell", whatever was pooled.
 11. Watches never change whether there's drift, or the report's other numbers and lists.
 12. However many watches I have, an unchanged stream trips one no more often than `max_p_value` allows.
+13. After a batch, each block holds as many items as if I'd added them one at a time.
+14. While all the blocks that a batch went into are live, it adds exactly its own counts to my recent ones.
+15. A refused batch changes nothing.
+16. The same calls always give the same reports.
+17. What's left of a batch that's partly forgotten is a fair sample of it, whatever the order of its
+    categories, so rules 7 and 12 hold for batches too.
 
 ## Other rules
 - A threshold that's met exactly is met. Distances, shares and shifts are rounded down to 15 decimal
@@ -53,3 +62,5 @@ None.
   could be refused, the error names the first. A monitor that refuses a list keeps the watches it had.
 - A summary's `max_listed` cuts a watch's responsible categories short, but never leaves out a tripped
   watch.
+- A batch that goes in several blocks needn't keep the order of its categories. For ties, a category
+  first appears in the oldest live block that got some of it.
