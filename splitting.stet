@@ -5,6 +5,29 @@
 
 import random { Rng }
 import ./mix { Mix }
+import ./numbers { Positive }
+
+// Cuts a mix into blocks of `size` items, of which the last may have fewer. It keeps halving, since
+// taking off one block at a time would visit every category for each block.
+internal fn into_blocks<C: Key + Copy + Owned>(
+  take mix: Mix<C>,
+  size: Positive,
+  edit rng: Rng,
+) -> List<Mix<C>> {
+  var blocks = List<Mix<C>>(), pending = List<Mix<C>>()
+  if mix.total > 0 { pending.push(mix) }
+  while pending.pop() is some(part) {
+    if part.total <= size {
+      blocks.push(part)
+    } else {
+      (first, rest) = split(part, part.total.ceil_div(size) / 2 * size, edit rng)
+      pending.push(rest)
+      pending.push(first)
+    }
+  }
+
+  blocks
+}
 
 // Returns `wanted` of the items, and the rest. Both keep the order of the categories.
 internal fn split<C: Key + Copy + Owned>(

@@ -38,3 +38,26 @@ test "on average a category gets its exact share, however rare and wherever it c
     expect (sums.count_of(category) - 10_000 * count * wanted / mix.total).abs() <= 200
   }
 }
+
+test "each block has its share of every category" {
+  var rng = random.new(3)
+  blocks = into_blocks(mix_of([24_250, 725, 25]), 3000, edit rng)
+  expect blocks == List.filled(8, mix_of([2910, 87, 3])) + [mix_of([970, 29, 1])]
+}
+
+type BlockSize = Int where 1 <= it <= 300
+
+test "every block but the last is full, none is empty, and together they're the mix" (
+  counts: [u8; 4],
+  size: BlockSize,
+  seed: Int,
+) {
+  mix = mix_of(counts.map(count => Int(count)))
+  var rng = random.new(seed), together = Mix<Int>.new()
+  for block in into_blocks(mix, size, edit rng) {
+    expect block.total > 0 and block.total == min(size, mix.total - together.total)
+    together.absorb(block)
+  }
+
+  expect together == mix
+}
