@@ -113,6 +113,10 @@ pub fn Monitor.add(edit self, category: C) {
   @window.add(category)
 }
 
+// Counts a batch of items that are newer than all the others. They fill blocks as that many single
+// items would, and each of those blocks gets its share of every category.
+pub fn Monitor.add_batch(edit self, batch: Mix<C>) { @window.add_batch(batch) }
+
 // Starts a new block now, and forgets the oldest if there would be too many. Call this on a timer
 // to watch a length of time. It rotates even if no item has arrived since the last call.
 pub fn Monitor.rotate(edit self) {

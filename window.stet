@@ -1,7 +1,9 @@
 // Keeps the counts of a stream's recent items in rotating blocks.
 
+import random { Rng }
 import ./mix { Mix }
 import ./numbers { Positive }
+import ./splitting { into_blocks, split }
 
 // How much of a stream counts as recent.
 pub data Span {
@@ -13,7 +15,13 @@ pub data Span {
 
 // The live blocks, oldest first. The last one is being filled. There's no running total beside
 // them, so an item costs one lookup and nothing has to be subtracted when a block expires.
-internal type Window<C: Key + Copy + Owned> { internal readonly span: Span, blocks: Deque<Mix<C>> }
+internal type Window<C: Key + Copy + Owned> {
+  internal readonly span: Span,
+  blocks: Deque<Mix<C>>,
+  // Rounds the shares of a batch's blocks. Its seed is fixed, so the same calls give the same
+  // reports, and it's kept so that a batch that's repeated isn't always rounded the same way.
+  rng: Rng,
+}
   claim 1 <= @blocks.size <= @span.blocks
   claim if @span.block_size is some(limit) {
     every block in @live() { block.total <= limit }
@@ -22,7 +30,7 @@ internal type Window<C: Key + Copy + Owned> { internal readonly span: Span, bloc
 internal fn Window.new(span: Span) -> Window<C> {
   claim result.span == span and result.live().size == 1 and result.live()[0].total == 0
 
-  Window { span, blocks: Deque.of([Mix<C>.new()]) }
+  Window { span, blocks: Deque.of([Mix<C>.new()]), rng: random.new(0) }
 }
 
 // Counts one item. A full block isn't rotated until the next item needs room, so that a window
@@ -34,13 +42,35 @@ internal fn Window.add(edit self, category: C) {
   @blocks[@blocks.size - 1].increase(category, 1)
 }
 
+// Counts a batch, leaving each block with as many items as `add` would. Blocks that the batch
+// would both start and push out are never made, so a huge one costs no more than filling the
+// window.
+internal fn Window.add_batch(edit self, batch: Mix<C>) {
+  newest = @blocks.size - 1
+  filled = @blocks[newest].total
+  if @span.block_size is some(size) and batch.total > size - filled {
+    room = size - filled
+    started = (batch.total - room).ceil_div(size)
+    skipped = max(started - @span.blocks, 0)
+    (older, newer) = split(batch, room + skipped * size, edit @rng)
+    if started < @span.blocks { @blocks[newest].absorb(older) }
+    for block in take into_blocks(newer, size, edit @rng) { @push(block) }
+  } else {
+    @blocks[newest].absorb(batch)
+  }
+}
+
 // Starts an empty block, and forgets the oldest if there would be too many. It does so even if the
 // current block is empty, so that a caller's timer ages items out while the stream is quiet.
 internal fn Window.rotate(edit self) {
   claim @has_rotated(old self)
 
+  @push(Mix<C>.new())
+}
+
+fn Window.push(edit self, take block: Mix<C>) {
   if @blocks.size == @span.blocks { @blocks.pop_front() }
-  @blocks.push_back(Mix<C>.new())
+  @blocks.push_back(block)
 }
 
 // Adds up the live blocks.

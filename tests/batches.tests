@@ -1,0 +1,114 @@
+// Tries batches through the interface that users see.
+
+import drift { Mix, Monitor, Positive, Span, Thresholds, Watch, Watches }
+
+const trillion = 1_000_000_000_000
+
+fn mix(counts: [(Text, Int)]) -> Mix<Text> { Mix.of_counts(Map.of_pairs(counts)) }
+
+fn monitor_of(blocks: Positive, block_size: Positive?) -> Monitor<Text> {
+  Monitor.new(mix([("a", 10)]), Span { blocks, block_size }, Thresholds { min_items: 1 })
+}
+
+fn watching_server_errors() -> Monitor<Text> {
+  var monitor = Monitor.new(mix([("200", 291_000), ("404", 8800), ("500", 200)]))
+  monitor.set_watches(Watches.of([
+    Watch { name: "server errors", categories: ["500", "502", "503"], direction: :rise },
+  ]))
+
+  monitor
+}
+
+test "a batch with an outage trips a watch" {
+  var monitor = watching_server_errors()
+  batch = mix([("200", 8930), ("404", 270), ("500", 20), ("503", 780)])
+  monitor.add_batch(batch)
+  expect monitor.recent() == batch
+  expect monitor.report().summary().lines()[..3] == [
+    "Alert (a watch has tripped): distance 7.9%, p < 0.0001",
+    "  items: 10,000 recent, 300,000 in the reference",
+    "  tripped: server errors 0.067% -> 8.000% (503)",
+  ]
+}
+
+test "batches fill blocks as single items do, and an empty one doesn't rotate a full block" {
+  var monitor = monitor_of(3, 10)
+  for _ in 0..4 { monitor.add("a") }
+  monitor.add_batch(mix([("b", 23)]))
+  monitor.add_batch(mix([("c", 3)]))
+  expect monitor.recent() == mix([("a", 4), ("b", 23), ("c", 3)])
+  monitor.add_batch(mix([]))
+  expect monitor.recent() == mix([("a", 4), ("b", 23), ("c", 3)])
+  monitor.add("d")
+  expect monitor.recent() == mix([("b", 17), ("c", 3), ("d", 1)])
+}
+
+test "a batch that's far larger than the window leaves the newest block partly filled" {
+  var monitor = monitor_of(3, 10)
+  for _ in 0..5 { monitor.add("a") }
+  monitor.add_batch(mix([("b", trillion + 2)]))
+  expect monitor.recent() == mix([("b", 27)])
+  monitor.add_batch(mix([("c", 3)]))
+  expect monitor.recent() == mix([("b", 27), ("c", 3)])
+  monitor.add_batch(mix([("c", 1)]))
+  expect monitor.recent() == mix([("b", 17), ("c", 4)])
+}
+
+test "batches that each fill a block are forgotten whole" {
+  var monitor = monitor_of(2, 10)
+  monitor.add_batch(mix([("z", 5), ("y", 5)]))
+  expect monitor.report().newcomers.map(tally => tally.category) == ["z", "y"]
+  monitor.add_batch(mix([("c", 7), ("z", 3)]))
+  expect monitor.recent() == mix([("z", 8), ("y", 5), ("c", 7)])
+  monitor.add_batch(mix([("d", 1)]))
+  expect monitor.recent() == mix([("c", 7), ("z", 3), ("d", 1)])
+}
+
+test "a batch that goes in one block keeps its order, even if it has to rotate first" {
+  var monitor = monitor_of(each(1, 2), each(some(10), none))
+  monitor.add_batch(mix([("a", each(0, 3, 10))]))
+  monitor.add_batch(mix([("z", 1), ("x", 3), ("y", 2), ("w", 1)]))
+  expect monitor.recent().counts.keys().filter(key => key != "a") == ["z", "x", "y", "w"]
+}
+
+test "a batch that spans blocks is counted exactly, and the caller keeps its mix" {
+  var monitor = monitor_of(3, 10)
+  first = mix([("a", 12), ("b", 13)])
+  second = mix([("c", 35)])
+  monitor.add_batch(first)
+  expect monitor.recent() == mix([("a", 12), ("b", 13)])
+  monitor.add_batch(second)
+  expect monitor.recent() == mix([("c", 30)])
+  expect first == mix([("a", 12), ("b", 13)]) and second == mix([("c", 35)])
+}
+
+test "with no block size, a whole batch goes in the newest block" {
+  var monitor = monitor_of(2, none)
+  monitor.add_batch(mix([("a", 5), ("b", 2)]))
+  monitor.add("a")
+  monitor.add_batch(mix([("b", 1), ("c", trillion)]))
+  expect monitor.recent() == mix([("a", 6), ("b", 3), ("c", trillion)])
+  monitor.rotate()
+  monitor.add_batch(mix([("d", 4)]))
+  expect monitor.recent() == mix([("a", 6), ("b", 3), ("c", trillion), ("d", 4)])
+  monitor.rotate()
+  expect monitor.recent() == mix([("d", 4)])
+}
+
+test "a healthy batch that's larger than the window raises no alarm, in either order" {
+  counts: List<(Text, Int)> = [("200", 24_250), ("404", 725), ("500", 25)]
+  var monitor = watching_server_errors()
+  monitor.add_batch(mix(each(counts, counts.reversed())))
+  expect monitor.recent() == mix([("200", 9700), ("404", 290), ("500", 10)])
+  expect not monitor.report().has_alarm()
+}
+
+test "the same calls give the same reports" (batches: List<[u8; 3]>) {
+  var monitor = monitor_of(3, 7), twin = monitor_of(3, 7)
+  for counts in batches {
+    batch = mix([("a", counts[0]), ("b", counts[1]), ("c", counts[2])])
+    monitor.add_batch(batch)
+    twin.add_batch(batch)
+    expect monitor.report() == twin.report()
+  }
+}
