@@ -114,8 +114,9 @@ pub fn Monitor.add(edit self, category: C) {
 }
 
 // Counts a batch of items that are newer than all the others. They fill blocks as that many single
-// items would, and each of those blocks gets its share of every category.
-pub fn Monitor.add_batch(edit self, batch: Mix<C>) { @window.add_batch(batch) }
+// items would, and each of those blocks gets its share of every category. It fails with
+// :too_many, and changes nothing, if the live blocks would then hold more than 2^56 items.
+pub fn Monitor.add_batch(edit self, batch: Mix<C>) fails CountError { @window.add_batch(batch) }
 
 // Starts a new block now, and forgets the oldest if there would be too many. Call this on a timer
 // to watch a length of time. It rotates even if no item has arrived since the last call.

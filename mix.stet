@@ -81,7 +81,7 @@ internal fn Mix.increase(edit self, category: C, count: Size) {
   @counts.get_or_insert(category, 0) += count
 }
 
-// Only a monitor can get here, and that would take decades of adding items without a pause.
+// Only a monitor can get here, by single items once it holds 2^56. A batch is refused instead.
 internal fn too_many_items() -> never { panic("the live blocks can't hold more than 2^56 items") }
 
 // Adds all the items of another mix.

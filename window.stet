@@ -1,7 +1,7 @@
 // Keeps the counts of a stream's recent items in rotating blocks.
 
 import random { Rng }
-import ./mix { Mix }
+import ./mix { CountError, Mix, max_total }
 import ./numbers { Positive }
 import ./splitting { into_blocks, split }
 
@@ -13,11 +13,13 @@ pub data Span {
   block_size: Positive? = 1000,
 }
 
-// The live blocks, oldest first. The last one is being filled. There's no running total beside
-// them, so an item costs one lookup and nothing has to be subtracted when a block expires.
+// The live blocks, oldest first. The last one is being filled. There's no running mix beside them,
+// so an item costs one lookup and no category has to be subtracted when a block expires.
 internal type Window<C: Key + Copy + Owned> {
   internal readonly span: Span,
   blocks: Deque<Mix<C>>,
+  // How many items are in the blocks before the newest, so that a batch needn't add them up.
+  older_items: i128,
   // Rounds the shares of a batch's blocks. Its seed is fixed, so the same calls give the same
   // reports, and it's kept so that a batch that's repeated isn't always rounded the same way.
   rng: Rng,
@@ -30,7 +32,7 @@ internal type Window<C: Key + Copy + Owned> {
 internal fn Window.new(span: Span) -> Window<C> {
   claim result.span == span and result.live().size == 1 and result.live()[0].total == 0
 
-  Window { span, blocks: Deque.of([Mix<C>.new()]), rng: random.new(0) }
+  Window { span, blocks: Deque.of([Mix<C>.new()]), older_items: 0, rng: random.new(0) }
 }
 
 // Counts one item. A full block isn't rotated until the next item needs room, so that a window
@@ -45,19 +47,34 @@ internal fn Window.add(edit self, category: C) {
 // Counts a batch, leaving each block with as many items as `add` would. Blocks that the batch
 // would both start and push out are never made, so a huge one costs no more than filling the
 // window.
-internal fn Window.add_batch(edit self, batch: Mix<C>) {
+internal fn Window.add_batch(edit self, batch: Mix<C>) fails CountError {
   newest = @blocks.size - 1
   filled = @blocks[newest].total
   if @span.block_size is some(size) and batch.total > size - filled {
     room = size - filled
     started = (batch.total - room).ceil_div(size)
+
+    // A batch that pushes out all the old blocks leaves only its own items, which fit in a mix.
+    keeps_old_blocks = started < @span.blocks
+    if keeps_old_blocks and @items_left_after(started) + batch.total > max_total { fail :too_many }
+
     skipped = max(started - @span.blocks, 0)
     (older, newer) = split(batch, room + skipped * size, edit @rng)
-    if started < @span.blocks { @blocks[newest].absorb(older) }
+    if keeps_old_blocks { @blocks[newest].absorb(older) }
     for block in take into_blocks(newer, size, edit @rng) { @push(block) }
   } else {
+    if @items_left_after(0) + batch.total > max_total { fail :too_many }
     @blocks[newest].absorb(batch)
   }
+}
+
+// How many of the items would still be live after some rotations.
+fn Window.items_left_after(self, rotations: Size) -> i128 {
+  require rotations < @span.blocks
+
+  var items = @older_items + @blocks[@blocks.size - 1].total
+  for at in 0..@blocks.size + rotations - @span.blocks { items -= @blocks[at].total }
+  items
 }
 
 // Starts an empty block, and forgets the oldest if there would be too many. It does so even if the
@@ -69,7 +86,12 @@ internal fn Window.rotate(edit self) {
 }
 
 fn Window.push(edit self, take block: Mix<C>) {
-  if @blocks.size == @span.blocks { @blocks.pop_front() }
+  @older_items += @blocks[@blocks.size - 1].total
+  if @blocks.size == @span.blocks {
+    @older_items -= @blocks[0].total
+    @blocks.pop_front()
+  }
+
   @blocks.push_back(block)
 }
 

@@ -3,6 +3,7 @@
 import drift { Mix, Monitor, Positive, Span, Thresholds, Watch, Watches }
 
 const trillion = 1_000_000_000_000
+const limit = 1 << 56
 
 fn mix(counts: [(Text, Int)]) -> Mix<Text> { Mix.of_counts(Map.of_pairs(counts)) }
 
@@ -111,4 +112,49 @@ test "the same calls give the same reports" (batches: List<[u8; 3]>) {
     twin.add_batch(batch)
     expect monitor.report() == twin.report()
   }
+}
+
+test "a batch is refused if the live blocks would hold more than 2^56 items" {
+  var monitor = monitor_of(2, none)
+  monitor.add_batch(mix([("a", limit - 1)]))
+  monitor.rotate()
+  expect monitor.add_batch(mix([("b", 2)])) fails :too_many
+  expect monitor.recent() == mix([("a", limit - 1)])
+  monitor.add_batch(mix([("b", 1)]))
+  expect monitor.report().totals.recent == limit
+  monitor.add_batch(mix([]))
+  monitor.rotate()
+  monitor.add_batch(mix([("b", 2)]))
+  expect monitor.recent() == mix([("b", 3)])
+}
+
+test "items that a batch pushes out don't count toward the limit" {
+  var monitor = monitor_of(2, limit / 2)
+  monitor.add_batch(mix([("a", limit)]))
+  monitor.add_batch(mix([("b", 1)]))
+  expect monitor.recent() == mix([("a", limit / 2), ("b", 1)])
+}
+
+test "a batch that would rotate, and is refused, forgets no block" {
+  var monitor = monitor_of(3, limit / 2)
+  monitor.add("a")
+  monitor.rotate()
+  monitor.add_batch(mix([("b", limit - 5)]))
+  expect monitor.add_batch(mix([("c", 6)])) fails :too_many
+  expect monitor.recent() == mix([("a", 1), ("b", limit - 5)])
+}
+
+test "a block that's larger than the limit can be passed through, but not stopped in" {
+  var monitor = monitor_of(1, limit + 5)
+  monitor.add_batch(mix([("a", limit)]))
+  expect monitor.add_batch(mix([("b", each(1, 5))])) fails :too_many
+  monitor.add_batch(mix([("b", 6)]))
+  expect monitor.recent() == mix([("b", 1)])
+}
+
+test "the largest span takes the largest batch, and no more" {
+  var monitor = monitor_of(Int.max_value(), each(limit / 4, Int.max_value()))
+  monitor.add_batch(mix([("a", limit - 1), ("b", 1)]))
+  expect monitor.add_batch(mix([("b", each(1, limit))])) fails :too_many
+  expect monitor.recent() == mix([("a", limit - 1), ("b", 1)])
 }
