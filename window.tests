@@ -17,22 +17,31 @@ test "without a block size, only the caller rotates, and quiet blocks age items 
 }
 
 type Few = Int where 1 <= it <= 4
-type Step = add(Few) | rotate
+type Count = Int where 0 <= it <= 6
+type Step = add(Few) | rotate | add_batch([Count; 4])
 
-// The model keeps every item, with the number of the block that it arrived in.
+// An item, with the number of the block that it would go in if a batch came in order. Its batch may
+// put it in any block from `first` to `last` instead.
+data Arrival { item: Int, block: Int, first: Int, last: Int }
+
+// The model keeps every item, and takes a batch's one at a time.
 test "recent counts are those of the items in the last few blocks" (
   blocks: Few,
   block_size: Few?,
   steps: List<Step>,
 ) {
   var window = Window<Int>.new(Span { blocks, block_size })
-  var history = List<(Int, Int)>(), current = 0
+  var history = List<Arrival>(), current = 0
   for step in steps {
+    var items = List<Int>()
     match step {
       :add(item) => {
+        items.push(item)
         window.add(item)
-        if block_size == history.count(((block, _)) => block == current) { current += 1 }
-        history.push((current, item))
+      }
+      :add_batch(counts) => {
+        for at, count in counts { items.grow_by(count, at + 1) }
+        window.add_batch(Mix.of(items))
       }
       :rotate => {
         window.rotate()
@@ -40,12 +49,29 @@ test "recent counts are those of the items in the last few blocks" (
       }
     }
 
-    live = history.filter(((block, _)) => block > current - blocks).map(((_, item)) => item)
+    start = history.size
+    for item in items {
+      if block_size == history.count(each => each.block == current) { current += 1 }
+      first = history.get(start)?.block else current
+      history.push(Arrival { item, block: current, first, last: current })
+    }
+
+    for edit arrival in history[start..] { arrival.last = current }
+
+    oldest = max(current + 1 - blocks, 0)
+    expect window.blocks.size == current + 1 - oldest
+    for at, block in window.blocks {
+      expect block.total == history.count(each => each.block == oldest + at)
+    }
+
+    // The two bounds are equal unless a batch has been partly forgotten.
     recent = window.recent()
-    expect recent.total == live.size
+    expect recent.total == history.count(each => each.block >= oldest)
     for item in 1..=4 {
-      expect recent.count_of(item) == live.count(each => each == item)
-      expect recent.counts.has(item) == live.has(item)
+      least = history.count(each => each.item == item and each.first >= oldest)
+      most = history.count(each => each.item == item and each.last >= oldest)
+      expect least <= recent.count_of(item) <= most
+      expect recent.counts.has(item) == (recent.count_of(item) > 0)
     }
   }
 }
