@@ -1,6 +1,6 @@
 // Draws seeded random samples, to check how often the package is wrong about them.
 
-import drift { Mix, Report, Thresholds, Watch, Watches, compare }
+import drift { Mix, Monitor, Report, Span, Thresholds, Watch, Watches, compare }
 import random { Rng }
 
 fn sample(edit rng: Rng, weights: [F64], size: Size) -> Mix<Int> {
@@ -211,4 +211,76 @@ test "a watch keeps to its part of a strict max_p_value, even on a rare category
   }
 
   for chance in alarm_chances { expect 0.0 < chance <= max_p_value / F64(watches.list.size) }
+}
+
+// A query often sorts its counts, which puts all the rare categories at one end.
+fn most_frequent_first(mix: Mix<Int>) -> Mix<Int> {
+  Mix.of_counts(
+    Map.of_pairs(
+      mix.counts
+        .map((category, count) => (category, count))
+        .sorted_by(((category, count)) => (-count, category))
+    )
+  )
+}
+
+// The oldest batch is nearly always partly forgotten. One watch is on the rarer half of the
+// categories, and one on every other category.
+test "an unchanged stream of batches raises no more false alarms than max_p_value allows" {
+  set_time_limit(120s)
+  (weights, batch_size) = each(
+    ([0.97, 0.029, 0.001], 2500),
+    (even(40), 730),
+    (even(2000), 1900),
+    (long_tail(2000), 730),
+    (long_tail(2000), 2500),
+  )
+
+  half = weights.size / 2
+  watches = Watches.of([
+    Watch<Int> { name: "rare", categories: List.filled_by(half, i => weights.size - 1 - i) },
+    Watch<Int> { name: "odd", categories: List.filled_by(half, i => 2 * i + 1) },
+  ])
+
+  thresholds = Thresholds { min_distance: 0.0, max_p_value: 0.02 }
+  var rng = random.new(7), significant = 0, tripped = 0
+  for _ in 0..10 {
+    reference = sample(edit rng, weights, 50_000)
+    var monitor = Monitor.new(reference, Span { blocks: 10, block_size: 100 }, thresholds)
+    monitor.set_watches(watches)
+    for _ in 0..30 {
+      monitor.add_batch(most_frequent_first(sample(edit rng, weights, batch_size)))
+      report = monitor.report()
+      if report.p_value <= 0.02 { significant += 1 }
+      if report.watches.any(entry => entry.has_tripped()) { tripped += 1 }
+    }
+  }
+
+  expect significant <= 6 and tripped <= 6
+}
+
+// Each of 1,000 equal servers has a count of successes and then one of errors, and the window has
+// room for one item of each server. Evenly spaced items would be all errors, or none.
+test "a huge batch with a regular pattern keeps its share of errors" {
+  var batch = Mix<Int>.new()
+  for server in 0..1000 {
+    batch.add(2 * server, 900_000_000)
+    batch.add(2 * server + 1, 100_000_000)
+  }
+
+  var monitor = Monitor.new(batch, Span { blocks: 10, block_size: 100 })
+  monitor.set_watches(Watches.of([
+    Watch { name: "errors", categories: List.filled_by(1000, server => 2 * server + 1) },
+  ]))
+
+  var errors = 0, alarms = 0
+  for _ in 0..200 {
+    monitor.add_batch(batch)
+    report = monitor.report()
+    errors += report.watches[0].counts.recent
+    if report.has_alarm() { alarms += 1 }
+  }
+
+  // The tolerance is 4 standard deviations.
+  expect alarms <= 2 and (errors - 20_000).abs() <= 540
 }
