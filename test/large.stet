@@ -1,6 +1,6 @@
 // Runs the package at the size of a busy pipeline, through the interface that its users see.
 
-import drift { Mix, Monitor, Span, Watch, Watches, compare }
+import drift { Mix, Monitor, Span, Thresholds, Watch, Watches, compare }
 
 fn check(is_right: Bool, what: Str, started: MonotonicTime) {
   if not is_right { panic("wrong answer for {what}") }
@@ -77,9 +77,53 @@ fn many_watches() {
   check(is_right, "100,000 watches on 2 million categories", started)
 }
 
+fn huge_batches() {
+  started = Clock.monotonic()
+  batch = Mix.of_counts(Map.of_pairs([
+    (200, 970_000_000_000),
+    (404, 29_000_000_000),
+    (500, 1_000_000_000),
+  ]))
+
+  // The blocks have 1, 10, 100 and so on up to 10^18 items.
+  is_right = List.filled_by(19, digits => 10.pow(digits)).all(size => {
+    var monitor = Monitor.new(batch, Span { block_size: size }, Thresholds { min_items: 1 })
+    monitor.add_batch(batch)
+    report = monitor.report()
+    report.totals.recent == 10 * min(size, batch.total / 10) and not report.has_alarm()
+  })
+
+  is_quick = Clock.monotonic() - started < 1s
+  check(is_right and is_quick, "19 batches of a trillion items", started)
+}
+
+fn wide_batch() {
+  var batch = Mix<Int>.new()
+  for category in 0..1_000_000 { batch.add(category, 1 << 36) }
+
+  started = Clock.monotonic()
+  var monitor = Monitor.new(batch, Span { blocks: 100_000, block_size: 10 })
+  monitor.add_batch(batch)
+  is_right = monitor.recent() == Mix.of(batch.counts.keys())
+  check(is_right, "a batch of a million categories into 100,000 blocks", started)
+}
+
+fn many_batches() {
+  started = Clock.monotonic()
+  batch = Mix.of_counts(Map.of_pairs([(200, 970), (404, 29), (500, 1)]))
+  var monitor = Monitor.new(batch, Span { blocks: 100_000, block_size: 2500 })
+  for _ in 0..1_000_000 { monitor.add_batch(batch) }
+  report = monitor.report()
+  is_right = report.totals.recent == 250_000_000 and report.distance == 0.0
+  check(is_right, "a million batches through 100,000 blocks", started)
+}
+
 fn main() {
   long_stream()
   many_categories()
   many_blocks()
   many_watches()
+  huge_batches()
+  wide_batch()
+  many_batches()
 }
