@@ -13,13 +13,11 @@ pub data Span {
   block_size: Positive? = 1000,
 }
 
-// The live blocks, oldest first. The last one is being filled. There's no running mix beside them,
-// so an item costs one lookup and no category has to be subtracted when a block expires.
+// The live blocks, oldest first. The last one is being filled. There's no running total beside
+// them, so an item costs one lookup and nothing has to be subtracted when a block expires.
 internal type Window<C: Key + Copy + Owned> {
   internal readonly span: Span,
   blocks: Deque<Mix<C>>,
-  // How many items are in the blocks before the newest, so that a batch needn't add them up.
-  older_items: i128,
   // Rounds the shares of a batch's blocks. Its seed is fixed, so the same calls give the same
   // reports, and it's kept so that a batch that's repeated isn't always rounded the same way.
   rng: Rng,
@@ -32,7 +30,7 @@ internal type Window<C: Key + Copy + Owned> {
 internal fn Window.new(span: Span) -> Window<C> {
   claim result.span == span and result.live().size == 1 and result.live()[0].total == 0
 
-  Window { span, blocks: Deque.of([Mix<C>.new()]), older_items: 0, rng: random.new(0) }
+  Window { span, blocks: Deque.of([Mix<C>.new()]), rng: random.new(0) }
 }
 
 // Counts one item. A full block isn't rotated until the next item needs room, so that a window
@@ -56,25 +54,31 @@ internal fn Window.add_batch(edit self, batch: Mix<C>) fails CountError {
 
     // A batch that pushes out all the old blocks leaves only its own items, which fit in a mix.
     keeps_old_blocks = started < @span.blocks
-    if keeps_old_blocks and @items_left_after(started) + batch.total > max_total { fail :too_many }
+    if keeps_old_blocks and @would_overflow(started, batch.total) { fail :too_many }
 
     skipped = max(started - @span.blocks, 0)
     (older, newer) = split(batch, room + skipped * size, edit @rng)
     if keeps_old_blocks { @blocks[newest].absorb(older) }
     for block in take into_blocks(newer, size, edit @rng) { @push(block) }
   } else {
-    if @items_left_after(0) + batch.total > max_total { fail :too_many }
+    if @would_overflow(0, batch.total) { fail :too_many }
     @blocks[newest].absorb(batch)
   }
 }
 
-// How many of the items would still be live after some rotations.
-fn Window.items_left_after(self, rotations: Size) -> i128 {
-  require rotations < @span.blocks
+// Whether the blocks that outlast some rotations, and `more` items, come to more than 2^56.
+fn Window.would_overflow(self, rotations: Size, more: Size) -> Bool {
+  // Most windows are too small to need adding up.
+  if @span.block_size is some(size) and i128(@blocks.size) * size + more <= max_total {
+    return false
+  }
 
-  var items = @older_items + @blocks[@blocks.size - 1].total
-  for at in 0..@blocks.size + rotations - @span.blocks { items -= @blocks[at].total }
-  items
+  var items = i128(more)
+  for at in max(@blocks.size + rotations - @span.blocks, 0)..@blocks.size {
+    items += @blocks[at].total
+  }
+
+  items > max_total
 }
 
 // Starts an empty block, and forgets the oldest if there would be too many. It does so even if the
@@ -86,12 +90,7 @@ internal fn Window.rotate(edit self) {
 }
 
 fn Window.push(edit self, take block: Mix<C>) {
-  @older_items += @blocks[@blocks.size - 1].total
-  if @blocks.size == @span.blocks {
-    @older_items -= @blocks[0].total
-    @blocks.pop_front()
-  }
-
+  if @blocks.size == @span.blocks { @blocks.pop_front() }
   @blocks.push_back(block)
 }
 
