@@ -3,7 +3,8 @@
 
 pub module
 
-import ./mix { too_many_items }
+import ./filling { with_more }
+import ./mix { max_total, too_many_items }
 import ./movers
 import ./numbers
 import ./pooling

@@ -86,8 +86,11 @@ internal fn too_many_items() -> never { panic("the live blocks can't hold more t
 
 // Adds all the items of another mix.
 internal fn Mix.absorb(edit self, other: Mix<C>) {
-  claim never panics except [too_many_items]
+  require @total + other.total <= max_total
+
+  claim never panics
   claim @total == old @total + other.total
+  claim if other.total == 0 { identical(self, old self) }
   claim every category: C {
     @count_of(category) == (old self).count_of(category) + other.count_of(category)
   }

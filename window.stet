@@ -1,7 +1,8 @@
 // Keeps the counts of a stream's recent items in rotating blocks.
 
 import random { Rng }
-import ./mix { CountError, Mix, max_total }
+import ./filling { fills_further, fills_newest, with_more, with_one_more }
+import ./mix { CountError, Mix, max_total, too_many_items }
 import ./numbers { Positive }
 import ./splitting { into_blocks, split }
 
@@ -37,6 +38,7 @@ internal fn Window.new(span: Span) -> Window<C> {
 // can hold all of `blocks * block_size` items.
 internal fn Window.add(edit self, category: C) {
   claim @has_added(old self, category)
+  claim @sizes() == with_one_more((old self).sizes(), @span)
 
   if @span.block_size == @blocks[@blocks.size - 1].total { @rotate() }
   @blocks[@blocks.size - 1].increase(category, 1)
@@ -46,11 +48,21 @@ internal fn Window.add(edit self, category: C) {
 // would both start and push out are never made, so a huge one costs no more than filling the
 // window.
 internal fn Window.add_batch(edit self, batch: Mix<C>) fails CountError {
+  spec one_by_one = with_more((old self).sizes(), (old self).span, batch.total)
+
+  claim never panics
+  claim terminates
+  claim fails == (one_by_one.sum() > max_total)
+  claim if fails or batch.total == 0 { identical(self, old self) }
+  claim if succeeds { @sizes() == one_by_one }
+  claim if succeeds { @has_added_batch(old self, batch) }
+
   newest = @blocks.size - 1
   filled = @blocks[newest].total
   if @span.block_size is some(size) and batch.total > size - filled {
     room = size - filled
     started = (batch.total - room).ceil_div(size)
+    proof fills_further(@sizes(), @span, size, started, batch.total)
 
     // A batch that pushes out all the old blocks leaves only its own items, which fit in a mix.
     keeps_old_blocks = started < @span.blocks
@@ -58,9 +70,34 @@ internal fn Window.add_batch(edit self, batch: Mix<C>) fails CountError {
 
     skipped = max(started - @span.blocks, 0)
     (older, newer) = split(batch, room + skipped * size, edit @rng)
+    spec before = @live()
+    spec expired = max(before.size + started - @span.blocks, 0)
+    prove if keeps_old_blocks { @sizes()[expired..].sum() >= filled }
+    prove newer.total.ceil_div(size) == started - skipped
     if keeps_old_blocks { @blocks[newest].absorb(older) }
-    for block in take into_blocks(newer, size, edit @rng) { @push(block) }
+    fresh = into_blocks(newer, size, edit @rng)
+    spec kept = @live()[min(expired, before.size)..]
+    spec added = fresh
+    prove every at in 0..added.size - 1 { added[at].total == size }
+    prove added[added.size - 1].total == filled + batch.total - started * size
+    @push_all(fresh)
+    prove identical(@live(), kept + added)
+    prove @sizes().size == one_by_one.size
+    prove every at in 0..one_by_one.size { @live()[at].total == one_by_one[at] }
+    prove started == max(filled + batch.total - 1, 0) / size
+    prove every category: C {
+      @live().sum(block => block.count_of(category))
+        == kept.sum(block => block.count_of(category))
+          + added.sum(block => block.count_of(category))
+    }
+
+    prove every category: C {
+      kept.sum(block => block.count_of(category))
+        == before[min(expired, before.size)..].sum(block => block.count_of(category))
+          + if keeps_old_blocks { older.count_of(category) } else { 0 }
+    }
   } else {
+    proof fills_newest(@sizes(), @span, batch.total)
     if @would_overflow(0, batch.total) { fail :too_many }
     @blocks[newest].absorb(batch)
   }
@@ -68,6 +105,13 @@ internal fn Window.add_batch(edit self, batch: Mix<C>) fails CountError {
 
 // Whether the blocks that outlast some rotations, and `more` items, come to more than 2^56.
 fn Window.would_overflow(self, rotations: Size, more: Size) -> Bool {
+  require rotations < @span.blocks
+
+  spec expired = max(@blocks.size + rotations - @span.blocks, 0)
+
+  claim never panics
+  claim result == (@sizes()[expired..].sum() + more > max_total)
+
   // Most windows are too small to need adding up.
   if @span.block_size is some(size) and i128(@blocks.size) * size + more <= max_total {
     return false
@@ -90,8 +134,28 @@ internal fn Window.rotate(edit self) {
 }
 
 fn Window.push(edit self, take block: Mix<C>) {
+  proved require if @span.block_size is some(size) { block.total <= size }
+
   if @blocks.size == @span.blocks { @blocks.pop_front() }
   @blocks.push_back(block)
+}
+
+fn Window.push_all(edit self, take blocks: List<Mix<C>>) {
+  proved require if @span.block_size is some(size) {
+    every block in blocks { block.total <= size }
+  }
+
+  spec all = (old self).live() + old blocks
+  spec first = (old self).live().size
+
+  claim never panics
+  claim @span == old @span and identical(@live(), all[max(all.size - @span.blocks, 0)..])
+
+  for at, block in take blocks {
+    invariant identical(@live(), all[max(first + at - @span.blocks, 0)..first + at])
+
+    @push(block)
+  }
 }
 
 // Adds up the live blocks.
@@ -105,6 +169,7 @@ internal fn Window.recent(self) -> Mix<C> {
       recent.count_of(category) == @live()[..at].sum(each => each.count_of(category))
     }
 
+    if recent.total + block.total > max_total { too_many_items() }
     recent.absorb(block)
   }
 
@@ -124,6 +189,29 @@ internal spec fn Window.has_added(self, before: Window<C>, category: C) -> Bool 
     and @live().size == ready.size
     and identical(@live()[..newest], ready[..newest])
     and @live()[newest].has_gained(ready[newest], category, 1)
+}
+
+internal spec fn Window.sizes(self) -> [Int] { @live().map(block => block.total) }
+
+// Whether the blocks that are kept have lost nothing, only the newest of them has changed, and the
+// rest is from the batch. That's all of the batch, unless a block that it went into has expired.
+internal spec fn Window.has_added_batch(self, before: Window<C>, batch: Mix<C>) -> Bool {
+  blocks = before.live()
+  filled = blocks[blocks.size - 1].total
+  started = if @span.block_size is some(size) { max(filled + batch.total - 1, 0) / size } else { 0 }
+  expired = max(blocks.size + started - @span.blocks, 0)
+  first_used = if @span.block_size == filled { blocks.size } else { blocks.size - 1 }
+  kept = blocks[min(expired, blocks.size)..]
+  untouched = max(kept.size - 1, 0)
+  @span == before.span
+    and @live().size >= kept.size
+    and identical(@live()[..untouched], kept[..untouched])
+    and every category: C {
+      gain =
+        @live().sum(block => block.count_of(category)) - kept.sum(block => block.count_of(category))
+      0 <= gain <= batch.count_of(category)
+        and (expired > first_used or gain == batch.count_of(category))
+    }
 }
 
 internal spec fn Window.has_rotated(self, before: Window<C>) -> Bool {
