@@ -115,6 +115,8 @@ fn apportion(counts: [Int], total: Size, wanted: Size, edit rng: Rng) -> List<In
   for at, count in counts {
     invariant shares.size == at and (held == 0 or 0 < held < total)
     invariant shares.sum() * total + held == counts[..at].sum() * wanted
+
+    // Every share is already a fair one, and the undecided one can still be rounded up.
     invariant every done, share in shares { is_share(share, counts[done], wanted, total) }
     invariant if held > 0 {
       0 <= undecided < at and shares[undecided] * total < counts[undecided] * wanted

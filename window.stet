@@ -68,33 +68,39 @@ internal fn Window.add_batch(edit self, batch: Mix<C>) fails CountError {
     keeps_old_blocks = started < @span.blocks
     if keeps_old_blocks and @would_overflow(started, batch.total) { fail :too_many }
 
+    // The older part fills the newest block, and any that are skipped.
     skipped = max(started - @span.blocks, 0)
     (older, newer) = split(batch, room + skipped * size, edit @rng)
-    spec before = @live()
-    spec expired = max(before.size + started - @span.blocks, 0)
-    prove if keeps_old_blocks { @sizes()[expired..].sum() >= filled }
     prove newer.total.ceil_div(size) == started - skipped
     if keeps_old_blocks { @blocks[newest].absorb(older) }
     fresh = into_blocks(newer, size, edit @rng)
-    spec kept = @live()[min(expired, before.size)..]
+    spec filled_up = @live()
     spec added = fresh
-    prove every at in 0..added.size - 1 { added[at].total == size }
-    prove added[added.size - 1].total == filled + batch.total - started * size
     @push_all(fresh)
-    prove identical(@live(), kept + added)
-    prove @sizes().size == one_by_one.size
+
+    // The live blocks are now the old ones that didn't expire, and then the fresh ones.
+    spec expired = min(max(newest + 1 + started - @span.blocks, 0), newest + 1)
+    prove identical(@live(), filled_up[expired..] + added)
+    prove every at in 0..added.size - 1 { added[at].total == size }
     prove every at in 0..one_by_one.size { @live()[at].total == one_by_one[at] }
     prove started == max(filled + batch.total - 1, 0) / size
-    prove every category: C {
-      @live().sum(block => block.count_of(category))
-        == kept.sum(block => block.count_of(category))
-          + added.sum(block => block.count_of(category))
+    prove if keeps_old_blocks {
+      identical(filled_up[expired..], (old self).live()[expired..newest] + [filled_up[newest]])
     }
 
     prove every category: C {
-      kept.sum(block => block.count_of(category))
-        == before[min(expired, before.size)..].sum(block => block.count_of(category))
+      items_of(filled_up[expired..], category)
+        == items_of((old self).live()[expired..], category)
           + if keeps_old_blocks { older.count_of(category) } else { 0 }
+    }
+
+    // Nothing of the batch is lost, unless a block that it went into has expired.
+    prove if started == @span.blocks and room == 0 { older.total == 0 }
+    prove every category: C {
+      items_of(@live(), category)
+          == items_of(filled_up[expired..], category) + items_of(added, category)
+        and older.count_of(category) + items_of(added, category) == batch.count_of(category)
+        and older.count_of(category) <= older.total
     }
   } else {
     proof fills_newest(@sizes(), @span, batch.total)
@@ -207,8 +213,7 @@ internal spec fn Window.has_added_batch(self, before: Window<C>, batch: Mix<C>) 
     and @live().size >= kept.size
     and identical(@live()[..untouched], kept[..untouched])
     and every category: C {
-      gain =
-        @live().sum(block => block.count_of(category)) - kept.sum(block => block.count_of(category))
+      gain = items_of(@live(), category) - items_of(kept, category)
       0 <= gain <= batch.count_of(category)
         and (expired > first_used or gain == batch.count_of(category))
     }
@@ -227,4 +232,8 @@ internal spec fn Window.adds_up_to(self, recent: Mix<C>) -> Bool {
 // An empty block, after as many of the newest ones as leave room for it.
 spec fn rotated<C: Key + Copy + Owned>(blocks: [Mix<C>], span: Span) -> [Mix<C>] {
   blocks[max(0, blocks.size + 1 - span.blocks)..] + [Mix<C>.new()]
+}
+
+spec fn items_of<C: Key + Copy + Owned>(blocks: [Mix<C>], category: C) -> Int {
+  blocks.sum(block => block.count_of(category))
 }
