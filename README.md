@@ -76,6 +76,42 @@ Alert (a watch has tripped): distance 7.9%, p < 0.0001
 Drift and the watches each get `max_p_value`, so together they can raise twice as many false alarms.
 The watches share theirs, so each one that you add makes the others a little harder to trip.
 
+## Batches
+
+If your items are already counted, give a monitor the whole *batch* as a mix:
+
+```stet
+import local/drift { Mix, Monitor }
+
+fn main() {
+  reference = Mix.of_counts(Map.of_pairs([(200, 291_000), (404, 8800), (500, 200)]))
+  var monitor = Monitor.new(reference)
+
+  // This is more than the 10,000 items that count as recent by default.
+  monitor.add_batch(Mix.of_counts(Map.of_pairs([(200, 24_250), (404, 725), (500, 25)])))
+  for code, count in monitor.recent().counts { Console.print("{code}: {count}") }
+}
+```
+```text
+200: 9700
+404: 290
+500: 10
+```
+
+A batch fills the newest block and then further ones, as that many single items would, and the oldest
+blocks are forgotten as usual. With no block size, it all goes in the newest block. A batch that goes in
+one block keeps the order of its categories, and an empty one changes nothing. You can use batches,
+single items and rotations in any order.
+
+Each block gets its share of every category, to within a few items, so what's left of a batch that's
+partly forgotten still looks like the whole. Shares are rounded up or down by lot, with a fixed seed, so
+the same calls always give the same reports. A rare category may be rounded away along with the
+forgotten part. To keep every item of your last few batches, make `block_size` `none` and call `rotate`
+before each.
+
+The time and memory that a batch takes go by its categories and the live blocks that it fills, and not by
+its items. With no block size, it also adds up the live blocks' totals, to check the limit.
+
 ## Calls
 
 | Call | What it does |
@@ -87,6 +123,7 @@ The watches share theirs, so each one that you add makes the others a little har
 | `Watches.of(list)` | Accepts a list of watches. It fails if one has no categories, or two have the same name. The error names the first watch that's at fault. |
 | `monitor.set_watches(watches)` | Replaces the monitor's watches, of which it starts with none. It fails in the same way if one is for a fall and the reference has none of its categories, as it could never trip. |
 | `monitor.add(category)` | Counts an item, in constant time (amortized). If the newest block is full, it rotates first. |
+| `monitor.add_batch(mix)` | Counts a batch. It fails with `:too_many`, and changes nothing, if the live blocks would then hold more than 2^56 items. Those that it would push out don't count. |
 | `monitor.rotate()` | Starts a new block now, and forgets the oldest if there would be too many. |
 | `monitor.recent()` | Returns the mix of the live blocks. |
 | `monitor.report()` | Compares that with the reference. It visits every category, so don't call it for each item. |
@@ -189,11 +226,17 @@ The proofs are checked with Text or Int as the category, and suppose that memory
   and the distance and each share and p-value in its report are from 0 to 1. `chance_distance` is finite
   and not negative. So a category that's missing from the reference can't give an infinite or undefined
   score. Nor can `summary`, `Watches.of` or a monitor's `new`, `set_watches`, `add`, `rotate` or `report`
-  panic, unless its live blocks come to hold more than 2^56 items.
+  panic, unless single items take its live blocks past 2^56. `add_batch` always ends without a panic.
 - **Counts.** An item is counted once, in the newest block, and a rotation drops only the oldest block.
   The recent counts, and their total, add up exactly to those of the live blocks. `Mix.add`,
   `Mix.of_counts` and `Monitor.new` refuse just what the table of calls says, and a mix has the counts
   that it was given.
+- **Batches.** After a batch, each block holds as many items as if they'd been added one at a time. Of
+  the old blocks that stay live, only the newest changes. The recent counts gain exactly the batch's own
+  if all the blocks that it went into are live, and otherwise no more than those. A batch is refused
+  exactly when the live blocks would then hold more than 2^56 items, and a refused or empty one changes
+  nothing. Each time that a batch is split in two, each part gets every category's exact share, rounded
+  up or down. That this leaves a fair sample in the window is only tested.
 - **Pooling.** Unless a mix is empty, a category has a mover, with its own counts, exactly when it's
   common by your `min_expected` or its own p-value meets your `max_p_value`. One pool has all the other
   items, so none is lost.
@@ -244,10 +287,16 @@ The proofs are checked with Text or Int as the category, and suppose that memory
   `min_expected` to 20.
 - That an unchanged stream trips a watch no more often than `max_p_value` allows, on random streams with
   up to 200 watches, and by exact sums down to 1e-9. Watches don't use the chi-square test.
+- That the rounding of a batch's shares favors no category, and that an unchanged stream of batches keeps
+  to `max_p_value`, even if they're sorted, have a regular pattern or are larger than the window.
+- That a batch in one block keeps its order, that the same calls give the same reports, and that a
+  refused batch's error is `:too_many`.
 - Which watch an error names.
 - That a flood of a rare or new category is significant, that a group that didn't move is never named,
   the order of ties, and the text of the summary, with its rounding and quoting.
 - Speed. test/large.stet runs 20 million items (20 to 45 ns each, by the machine), a report on 1.2
   million categories (under a second), and 100,000 watches on 2 million categories (under 3 seconds).
+  It also runs batches of a trillion items (under a millisecond each), and one of a million categories
+  into 100,000 blocks (about a second).
 
 **Checked on every call:** that each setting is in its range. One that isn't panics where it's made.
