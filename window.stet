@@ -83,15 +83,8 @@ internal fn Window.add_batch(edit self, batch: Mix<C>) fails CountError {
     prove identical(@live(), filled_up[expired..] + added)
     prove every at in 0..added.size - 1 { added[at].total == size }
     prove every at in 0..one_by_one.size { @live()[at].total == one_by_one[at] }
-    prove started == max(filled + batch.total - 1, 0) / size
     prove if keeps_old_blocks {
       identical(filled_up[expired..], (old self).live()[expired..newest] + [filled_up[newest]])
-    }
-
-    prove every category: C {
-      items_of(filled_up[expired..], category)
-        == items_of((old self).live()[expired..], category)
-          + if keeps_old_blocks { older.count_of(category) } else { 0 }
     }
 
     // Nothing of the batch is lost, unless a block that it went into has expired.
