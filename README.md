@@ -225,18 +225,21 @@ The proofs are checked with Text or Int as the category, and suppose that memory
 - **A report always comes back.** `compare` ends without a panic for any mixes, thresholds and watches,
   and the distance and each share and p-value in its report are from 0 to 1. `chance_distance` is finite
   and not negative. So a category that's missing from the reference can't give an infinite or undefined
-  score. Nor can `summary`, `Watches.of` or a monitor's `new`, `set_watches`, `add`, `rotate` or `report`
-  panic, unless single items take its live blocks past 2^56. `add_batch` always ends without a panic.
+  score.
+- **Panics.** `summary`, `Watches.of` and a monitor's `new`, `set_watches` and `rotate` never panic. A
+  monitor's `add` and `report` can panic only to say that the live blocks hold too many items. That this
+  doesn't happen until single items take them past 2^56 is only tested.
 - **Counts.** An item is counted once, in the newest block, and a rotation drops only the oldest block.
   The recent counts, and their total, add up exactly to those of the live blocks. `Mix.add`,
   `Mix.of_counts` and `Monitor.new` refuse just what the table of calls says, and a mix has the counts
   that it was given.
-- **Batches.** After a batch, each block holds as many items as if they'd been added one at a time. Of
-  the old blocks that stay live, only the newest changes. The recent counts gain exactly the batch's own
-  if all the blocks that it went into are live, and otherwise no more than those. A batch is refused
-  exactly when the live blocks would then hold more than 2^56 items, and a refused or empty one changes
-  nothing. Each time that a batch is split in two, each part gets every category's exact share, rounded
-  up or down. That this leaves a fair sample in the window is only tested.
+- **Batches.** Adding a batch always ends without a panic. Each block then holds as many items as if
+  they'd been added one at a time, and of the old blocks that stay live, only the newest changes. Apart
+  from the blocks that it pushes out, a batch adds exactly its own counts to the recent ones. If part of
+  it is already forgotten, it adds no more than those. It's refused exactly when the live blocks would
+  hold more than 2^56 items, and a refused or empty batch changes nothing. All this is proved of the
+  monitor's blocks. That `monitor.add_batch` passes your batch on to them, and that each block gets its
+  share of every category, are only tested.
 - **Pooling.** Unless a mix is empty, a category has a mover, with its own counts, exactly when it's
   common by your `min_expected` or its own p-value meets your `max_p_value`. One pool has all the other
   items, so none is lost.
@@ -251,10 +254,14 @@ The proofs are checked with Text or Int as the category, and suppose that memory
   `:not_large` or `:not_significant`.
 - **Significance.** The report's p-value is never above a mover's own, which allows for how many
   categories there are. The chi-square test is only given groups that both mixes would be expected to
-  have 5 items of. The proof stops at what the two tests work out.
+  have 5 items of. The proof stops at what the two tests work out, so it doesn't say that a real change
+  is noticed.
 - **Who is named.** Movers are in order of their shift. Some are named exactly when there's drift, and
-  they're the ones that the rule for `responsible` picks with your thresholds, biggest first. How
-  striking a mover is, and that the rule picks the categories that really changed, are only tested.
+  they're the ones that the rule for `responsible` picks with your thresholds, biggest first. But if any
+  mover is significant by itself, the proved rule turns to the striking ones only when the chi-square
+  test is significant too. So in a small window, one stray newcomer can take all the blame for a change
+  in other categories (REVIEWS.md, bug 2). How striking a mover is, and that the rule picks the
+  categories that really changed, are only tested.
 - **Newcomers and disappearances** are exactly the categories that only one mix has, each listed once
   with its count, most frequent first.
 - **Watches.** `Watches.of` and `set_watches` refuse just the lists that the table of calls says, and
@@ -288,7 +295,9 @@ The proofs are checked with Text or Int as the category, and suppose that memory
 - That an unchanged stream trips a watch no more often than `max_p_value` allows, on random streams with
   up to 200 watches, and by exact sums down to 1e-9. Watches don't use the chi-square test.
 - That the rounding of a batch's shares favors no category, and that an unchanged stream of batches keeps
-  to `max_p_value`, even if they're sorted, have a regular pattern or are larger than the window.
+  to `max_p_value`, even if they're sorted, have a regular pattern or are larger than the window. That
+  covers false alarms, and not missed ones. If a batch is much larger than the window, a change that's
+  spread over many categories can get "No drift", though single items would catch it (REVIEWS.md, bug 1).
 - That a batch in one block keeps its order, that the same calls give the same reports, and that a
   refused batch's error is `:too_many`.
 - Which watch an error names.
