@@ -118,3 +118,37 @@ test "a category whose share didn't move isn't named, even if any distance will 
   named = blamed(List.filled(100, 10_000), recent, Thresholds { min_distance: 0.0 })
   expect named == range_of(60).map(category => Group<Int>.category(category))
 }
+
+fn names_all(named: [Group<Int>], from: Int, to: Int) -> Bool {
+  named.count(group => group is :category(category) and from <= category < to) == to - from
+}
+
+test "stores that closed are named, and not just a small newcomer" {
+  named = blamed(List.filled(200, 5000), List.filled(100, 98) + List.filled(100, 0) + [200])
+  expect names_all(named, 100, 200)
+}
+
+test "stores that fell are named, and not just a big category that rose a little" {
+  recent = [5250] + List.filled(250, 15) + List.filled(250, 4)
+  expect names_all(blamed([500_000] + List.filled(500, 1000), recent), 251, 501)
+}
+
+test "a big category that barely moved isn't named, even when that's significant" {
+  recent = [494_000] + List.filled(255, 1600) + List.filled(245, 400)
+  named = blamed([5_000_000] + List.filled(500, 10_000), recent)
+  expect names_all(named, 256, 501) and not named.has(:category(0))
+}
+
+test "one stray item doesn't take the blame for a change in other categories" {
+  expect names_all(blamed(List.filled(4, 250_000), [62, 62, 38, 38, 1]), 0, 4)
+}
+
+test "a flood of several newcomers is named, and not just the category that it diluted" {
+  named = blamed([600_000, 250_000, 150_000], [4200, 1750, 1050] + List.filled(4, 750))
+  expect names_all(named, 3, 7) and not named.has(:category(1)) and not named.has(:category(2))
+}
+
+test "a flood takes all the blame from categories that are only noisy" {
+  recent = List.filled(50, 11) + List.filled(50, 7) + [300]
+  expect blamed(List.filled(100, 10_000), recent) == [:category(100)]
+}
