@@ -1,6 +1,6 @@
 // Ranks the groups by how far they moved, and picks out those that are responsible for a drift.
 
-import ./numbers { Fraction, is_ratio, ratio }
+import ./numbers { Fraction, is_ratio, ratio, ratio_meets }
 import ./pooling { Group, Part }
 import ./significance { Counts, scaled_change }
 
@@ -159,6 +159,13 @@ fn strikingness(counts: Counts, totals: Counts) -> i128 {
   if shift == 0 { return 0 }
   shares = i128(counts.recent) * totals.reference + i128(counts.reference) * totals.recent
   shift.mul_div(shift, shares, :floor) else panic("a shift is at most the sum of its shares")
+}
+
+// Whether these movers' shifts add up to half of `distance`. Both sides are halved again, since
+// shifts can add up to 2 and a ratio is at most 1.
+internal spec fn accounts_for<C>(movers: [Mover<C>], totals: Counts, distance: F64) -> Bool {
+  moved = movers.sum(mover => gap(mover.counts, totals))
+  ratio_meets(moved, 2 * totals.reference * totals.recent, distance / 4.0)
 }
 
 // The movers that README.md says are responsible for a drift, in the order that they're given.

@@ -152,3 +152,30 @@ test "a flood takes all the blame from categories that are only noisy" {
   recent = List.filled(50, 11) + List.filled(50, 7) + [300]
   expect blamed(List.filled(100, 10_000), recent) == [:category(100)]
 }
+
+// Some categories that all have the same counts. Each count is a digit and a number of zeros, so
+// that a mix has categories of very different sizes.
+data Kind { categories: u8, before: (Digit, Zeros), after: (Digit, Zeros) }
+type Digit = Int where 0 <= it <= 9
+type Zeros = Int where 0 <= it <= 5
+
+test "those who are named account for a drift, whatever the sizes of the categories" (
+  kinds: [Kind; 4],
+) {
+  var reference = List<Int>(), recent = List<Int>()
+  for Kind { categories, before, after } in kinds {
+    reference.grow_by(categories, before.0 * 10.pow(before.1))
+    recent.grow_by(categories, after.0 * 10.pow(after.1))
+  }
+
+  min_distance: Fraction = each(0.0, 0.1)
+  report = compare(mix_of(reference), mix_of(recent), Thresholds { min_distance })
+  if not report.has_drifted() { return }
+
+  named = report.responsible
+  expect named.sum(mover => F64(mover.shift)) >= (report.distance - report.chance_distance) / 2.0
+  expect named.all(mover => mover.shift > 0.0)
+  far = report.movers.filter(mover => mover.shift > 0.0 and mover.shift >= min_distance)
+  expect named.count(mover => mover.p_value <= 0.01 and mover.shift >= min_distance)
+    == far.count(mover => mover.p_value <= 0.01)
+}

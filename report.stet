@@ -4,7 +4,9 @@ part summary
 
 import ./chance { chance_distance, is_significantly_large, significant_movers_reach }
 import ./mix { Mix }
-import ./movers { Mover, gap, is_measured, is_ranked, rank, responsible, to_blame, total_shift }
+import ./movers {
+  Mover, accounts_for, gap, is_measured, is_ranked, rank, responsible, to_blame, total_shift,
+}
 import ./numbers { Fraction, NonNegative, Positive, is_ratio, ratio }
 import ./pooling {
   Group, category_count, is_common, is_expected, own_p_value, pool, side_by_side, stands_alone,
@@ -149,7 +151,11 @@ internal fn compare<C: Key + Copy + Owned>(
     )
   }
 
-  // Whatever that rule is, it names only movers, and the biggest first.
+  // Whatever that rule is, it names only movers, the biggest first, and enough of them.
+  claim if result.has_drifted() {
+    accounts_for(result.responsible, result.totals, result.distance - result.chance_distance)
+  }
+
   claim every named in result.responsible {
     any mover in result.movers { identical(named, mover) }
   }
