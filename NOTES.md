@@ -13,7 +13,8 @@
 3. A category that my reference never saw doesn't give me an infinite or undefined score.
 4. Pooling loses none of my items, and doesn't hide a rare or new category that floods the stream.
 5. When I'm told of drift, I'm told who is responsible, and the biggest movers come first. A category
-   isn't blamed, or let off, just for being big.
+   isn't blamed, or let off, just for being big. The shifts of those named add up to at least half of
+   (`distance` − `chance_distance`).
 6. Every newcomer and every disappearance is listed, and nothing else is called one.
 7. A stream that hasn't changed is called significant no more often than I allowed. The test is
    approximate, so that has a limit for a `max_p_value` below 0.001. Measured with one big category and
@@ -40,9 +41,11 @@
 - A threshold with more places than that is compared with the rounded number, so exactly a third
   doesn't meet a `min_distance` of `1.0 / 3.0`, as a distance or as the `new_share` of rule 8. The same
   goes for a watch's `min_shift`.
-- Shifts are compared with each other before rounding, so exactly half counts as half when movers are
-  named. Significant rises, or falls, are added up before rounding too, and the pool can be one of
-  them. If there are none they add up to 0, so a `min_distance` of 0 never gives `:too_noisy`.
+- Shifts are added up before rounding, both those of the movers that are named and the significant
+  rises, or falls. The pool can be one of them. If no rise or fall is significant they add up to 0, so a
+  `min_distance` of 0 never gives `:too_noisy`.
+- How striking a mover is gets rounded up, by less than 4 / (n × m) for totals of n and m. That can
+  decide who is named only in a near tie, or between tiny mixes.
 - If either mix is empty, the distance, `chance_distance` and `new_share` are 0, the p-value is 1 and
   there are no movers.
 - A change that's neither large nor significant is `:not_large`, and not `:not_significant`.

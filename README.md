@@ -179,14 +179,18 @@ its items. With no block size, it also adds up the live blocks' totals, to check
   with a long tail gets `:too_many_new` too, if its reference is too small to have seen most of that
   tail. The cure is a larger reference.
 - `movers` has every group, biggest shift first. A group is `:category(c)` or `:pooled`.
-- `responsible` is empty without drift. With it, these are the movers that are significant by
-  themselves, and shifted by `min_distance` or at least half as far as the biggest of those. A group
-  that didn't move is never named.
-  - If the change is spread too thinly for them to account for it, the most *striking* of the other
-    movers takes the place of the biggest, and any that's at least a quarter as striking can be named
-    without being significant. "Striking" is measured by the squared shift over the sum of the two
-    shares, so that a big category's ordinary noise doesn't outweigh the small ones. Some on such a
-    list may be there by chance.
+- `responsible` is empty without drift. With it, the most *striking* movers are taken until their shifts
+  add up to half of `distance` − `chance_distance`, and at least one is taken. Every mover that's at
+  least half as striking as the last of those is named. So is one that's significant by itself and
+  shifted by `min_distance`. The biggest shift comes first, and a group that didn't move is never named.
+  - "Striking" is measured by shift² / (s × (1 − s)), where s is the mean of the two shares. That sets a
+    shift against the group's ordinary noise, so a big category doesn't outweigh the small ones.
+  - The list needn't have every category that changed. It can leave out the milder side of a change, such
+    as the old name of a renamed category, if that shifted by less than `min_distance`. See `movers` too.
+  - Those on it needn't be significant by themselves, so in a small window some may be there by chance.
+    A stray newcomer, or a big category that moved a little, can be named beside the real cause.
+  - Shares can't tell a fall from being diluted. A category that a flood dilutes by `min_distance` is
+    named along with the flood.
 - `newcomers` and `disappearances` list every category that only one mix has, most frequent first.
   A rare category may be on them by chance, so look at its count.
 - `watches` has an entry for each watch, in your order, with its `name` and:
@@ -256,12 +260,9 @@ The proofs are checked with Text or Int as the category, and suppose that memory
   categories there are. The chi-square test is only given groups that both mixes would be expected to
   have 5 items of. The proof stops at what the two tests work out, so it doesn't say that a real change
   is noticed.
-- **Who is named.** Movers are in order of their shift. Some are named exactly when there's drift, and
-  they're the ones that the rule for `responsible` picks with your thresholds, biggest first. But if any
-  mover is significant by itself, the proved rule turns to the striking ones only when the chi-square
-  test is significant too. So in a small window, one stray newcomer can take all the blame for a change
-  in other categories (REVIEWS.md, bug 2). How striking a mover is, and that the rule picks the
-  categories that really changed, are only tested.
+- **Who is named.** Movers are in order of their shift. Some are named exactly when there's drift,
+  biggest first, and their shifts add up to at least half of `distance` − `chance_distance`. That the
+  rule picks the categories that really changed is only tested.
 - **Newcomers and disappearances** are exactly the categories that only one mix has, each listed once
   with its count, most frequent first.
 - **Watches.** `Watches.of` and `set_watches` refuse just the lists that the table of calls says, and

@@ -75,90 +75,75 @@ internal spec fn gap(counts: Counts, totals: Counts) -> Int {
   max(before, after) - min(before, after)
 }
 
-// Returns the movers to name for a drift, which are those whose own change is both significant and
-// large: at least half of the biggest such change, or min_distance by itself.
+// Returns the movers to name for a drift, in the order that they're given. `excess` is the distance
+// less what chance would give.
 //
-// A change can also be spread so thinly that few of its movers are significant alone, or none. If
-// the chi-square test saw one (`is_spread`), and the significant movers add up to less than half of
-// the distance, then naming just them would mislead. So the striking ones are named instead.
+// The most striking movers are taken until their shifts add up to half of that. Any that's half as
+// striking as the last of them is named too, so that the list doesn't stop in the middle of many
+// that changed alike. So is any that would be a drift by itself.
 internal fn responsible<C: Copy>(
   movers: [Mover<C>],
   totals: Counts,
-  is_spread: Bool,
+  excess: F64,
   min_distance: Fraction,
   max_p_value: Fraction,
 ) -> List<Mover<C>> {
+  proved require totals.reference > 0 and totals.recent > 0
   proved require movers.sum(mover => mover.counts.reference) == totals.reference
   proved require movers.sum(mover => mover.counts.recent) == totals.recent
 
   claim never panics
-  claim result.is_empty() == movers.is_empty()
-  claim identical(result, to_blame(movers, totals, is_spread, min_distance, max_p_value))
 
-  // The shifts add up to twice the distance.
-  significant = movers.filter(mover => mover.p_value <= max_p_value)
-  is_unexplained = is_spread and 4 * total_shift(significant, totals) < total_shift(movers, totals)
-  if significant.is_empty() or is_unexplained {
-    return striking(movers, totals, min_distance, max_p_value)
-  }
-
-  large(significant, totals, scaled_shift(significant[0].counts, totals), min_distance)
-}
-
-// Returns the movers to name for a thinly spread change. Size alone can't pick them, since a big
-// group's noise is more than a small one's whole share. So the most striking of those that aren't
-// significant sets the bar, and the others have to be at least a quarter as striking.
-fn striking<C: Copy>(
-  movers: [Mover<C>],
-  totals: Counts,
-  min_distance: Fraction,
-  max_p_value: Fraction,
-) -> List<Mover<C>> {
-  claim never panics
-  claim result.is_empty() == every mover in movers { mover.p_value <= max_p_value }
-  claim identical(result, to_blame_thinly(movers, totals, min_distance, max_p_value))
-
-  others = movers.filter(mover => mover.p_value > max_p_value)
-  leader = others.max_by(mover => strikingness(mover.counts, totals)) else return []
-  cutoff = strikingness(leader.counts, totals) / 4
-  suspects = movers.filter(
-    mover => mover.p_value <= max_p_value or strikingness(mover.counts, totals) >= cutoff
-  )
-  prove others.max_by(mover => strikingness(mover.counts, totals)) is some(l)
-    and identical(l, leader)
-  prove scaled_shift(leader.counts, totals) == gap(leader.counts, totals)
-  prove identical(
-    suspects,
-    movers.filter(
-      mover => mover.p_value <= max_p_value or strikingness(mover.counts, totals) >= cutoff
-    ),
-  )
-  large(suspects, totals, scaled_shift(leader.counts, totals), min_distance)
-}
-
-// Returns the suspects that shifted by min_distance, or by half of `bar`, which is a scaled shift.
-fn large<C: Copy>(
-  suspects: [Mover<C>],
-  totals: Counts,
-  bar: i128,
-  min_distance: Fraction,
-) -> List<Mover<C>> {
-  claim identical(result, suspects.filter(mover => is_large(mover, totals, bar, min_distance)))
-
-  suspects.filter(mover => {
-    // A min_distance of 0 mustn't name a group that didn't move.
-    shift = scaled_shift(mover.counts, totals)
-    2 * shift >= bar or (shift > 0 and mover.shift >= min_distance)
+  bar = last_needed(movers, totals, excess)
+  movers.filter(mover => {
+    2 * strikingness(mover.counts, totals) >= bar
+      or is_large_alone(mover, totals, min_distance, max_p_value)
   })
 }
 
-// A group's squared shift over the sum of its two shares, multiplied by both totals. Chance moves a
-// share in proportion to its square root, so this doesn't favor a big group as the shift does.
+// How striking the last mover is, of the most striking ones that it takes to make half of `excess`.
+// It takes one even if there's no excess.
+fn last_needed<C>(movers: [Mover<C>], totals: Counts, excess: F64) -> i128 {
+  var weighed = movers.map(mover => (strikingness(mover.counts, totals), mover.counts))
+  weighed.sort_by(((weight, _)) => -weight)
+
+  var moved: i128 = 0
+  for (weight, counts) in weighed {
+    moved += scaled_shift(counts, totals)
+    if ratio(moved, 2 * i128(totals.reference) * totals.recent) >= excess / 4.0 { return weight }
+  }
+
+  0
+}
+
+fn is_large_alone<C>(
+  mover: Mover<C>,
+  totals: Counts,
+  min_distance: Fraction,
+  max_p_value: Fraction,
+) -> Bool {
+  // A min_distance of 0 mustn't name a group that didn't move.
+  mover.p_value <= max_p_value
+    and mover.shift >= min_distance
+    and scaled_shift(mover.counts, totals) > 0
+}
+
+// A group's squared shift over 2 * s * (1 - s), where s is the mean of its two shares, multiplied
+// by both totals. Chance moves a share in proportion to the square root of that, so this doesn't
+// favor a big group as the shift does. It's rounded up, so it's 0 only for a group that didn't
+// move.
 fn strikingness(counts: Counts, totals: Counts) -> i128 {
   shift = scaled_shift(counts, totals)
   if shift == 0 { return 0 }
+
+  // These are 2 * s and 2 * (1 - s), and 1 / s + 1 / (1 - s) is 1 / (s * (1 - s)).
   shares = i128(counts.recent) * totals.reference + i128(counts.reference) * totals.recent
-  shift.mul_div(shift, shares, :floor) else panic("a shift is at most the sum of its shares")
+  rest = 2 * i128(totals.reference) * totals.recent - shares
+  square_over(shift, shares) + square_over(shift, rest)
+}
+
+fn square_over(shift: i128, shares: i128) -> i128 {
+  shift.mul_div(shift, shares, :ceiling) else panic("a shift is at most the sum of its shares")
 }
 
 // Whether these movers' shifts add up to half of `distance`. Both sides are halved again, since
@@ -166,69 +151,6 @@ fn strikingness(counts: Counts, totals: Counts) -> i128 {
 internal spec fn accounts_for<C>(movers: [Mover<C>], totals: Counts, distance: F64) -> Bool {
   moved = movers.sum(mover => gap(mover.counts, totals))
   ratio_meets(moved, 2 * totals.reference * totals.recent, distance / 4.0)
-}
-
-// The movers that README.md says are responsible for a drift, in the order that they're given.
-internal spec fn to_blame<C: Copy>(
-  movers: [Mover<C>],
-  totals: Counts,
-  is_spread: Bool,
-  min_distance: F64,
-  max_p_value: F64,
-) -> [Mover<C>] {
-  opaque
-
-  claim every named in result {
-    any mover in movers { identical(named, mover) }
-  }
-
-  claim if is_ranked(movers) { is_ranked(result) }
-
-  significant = movers.filter(mover => mover.p_value <= max_p_value)
-  twice_distance = movers.sum(mover => gap(mover.counts, totals))
-  is_accounted_for = 4 * significant.sum(mover => gap(mover.counts, totals)) >= twice_distance
-  if significant.size == 0 or (is_spread and not is_accounted_for) {
-    return to_blame_thinly(movers, totals, min_distance, max_p_value)
-  }
-
-  bar = gap(significant[0].counts, totals)
-  proof filter_keeps_rank(movers, mover => mover.p_value <= max_p_value)
-  proof filter_keeps_rank(significant, mover => is_large(mover, totals, bar, min_distance))
-  significant.filter(mover => is_large(mover, totals, bar, min_distance))
-}
-
-spec fn to_blame_thinly<C: Copy>(
-  movers: [Mover<C>],
-  totals: Counts,
-  min_distance: F64,
-  max_p_value: F64,
-) -> [Mover<C>] {
-  opaque
-
-  claim every named in result {
-    any mover in movers { identical(named, mover) }
-  }
-
-  claim if is_ranked(movers) { is_ranked(result) }
-
-  others = movers.filter(mover => mover.p_value > max_p_value)
-  leader = others.max_by(mover => strikingness(mover.counts, totals)) else return []
-  cutoff = strikingness(leader.counts, totals) / 4
-  suspects = movers.filter(
-    mover => mover.p_value <= max_p_value or strikingness(mover.counts, totals) >= cutoff
-  )
-  bar = gap(leader.counts, totals)
-  proof filter_keeps_rank(
-    movers,
-    mover => mover.p_value <= max_p_value or strikingness(mover.counts, totals) >= cutoff,
-  )
-  proof filter_keeps_rank(suspects, mover => is_large(mover, totals, bar, min_distance))
-  suspects.filter(mover => is_large(mover, totals, bar, min_distance))
-}
-
-spec fn is_large<C>(mover: Mover<C>, totals: Counts, bar: Int, min_distance: F64) -> Bool {
-  moved = gap(mover.counts, totals)
-  2 * moved >= bar or (moved > 0 and mover.shift >= min_distance)
 }
 
 proof fn filter_keeps_rank<C: Copy>(movers: [Mover<C>], keep: fn(Mover<C>) -> Bool) {

@@ -54,10 +54,13 @@ test "the pool is named for a flood of categories that each appear once" {
   expect blamed(List.filled(4, 10_000), List.filled(4, 175) + List.filled(300, 1)) == [:pooled]
 }
 
-test "a change that's spread thinly names its biggest movers, and not a stray newcomer" {
-  recent = List.filled(30, 17) + List.filled(30, 3) + List.filled(40, 10) + [each(0, 3)]
+// The rises are just under half as striking as the falls. Three items are a lot for a category that
+// a million didn't have.
+test "a change that's spread thinly names its most striking movers" {
+  (stray, also_named) = each((0, 0), (1, 0), (3, 1))
+  recent = List.filled(30, 17) + List.filled(30, 3) + List.filled(40, 10) + [stray]
   named = blamed(List.filled(100, 10_000), recent)
-  expect named.size == 60 and range_of(60).all(category => named.has(:category(category)))
+  expect names_all(named, 30, 60) and named.size == 30 + also_named
 }
 
 // The first category is half of the stream, so 0.6% more or less of it is ordinary noise.
@@ -87,28 +90,35 @@ test "the caller's max_p_value decides which movers could be chance" {
     == [:category(0), :category(2)]
 }
 
-// The newcomer is a sixth of the distance, but the chi-square test puts the rest down to chance.
-test "noise in the other categories doesn't share the blame with a significant one" {
-  recent = List.filled(10, 25) + List.filled(10, 14) + [10]
-  expect blamed(List.filled(20, 10_000), recent) == [:category(20)]
+// The distance is about 0.067 more than chance would give, so the newcomer needs 14 items.
+test "noise in the other categories shares the blame only if a newcomer is too small for it all" {
+  noisy = List.filled(10, 25) + List.filled(10, 14)
+  expect blamed(List.filled(20, 10_000), noisy + [14]) == [:category(20)]
+  expect blamed(List.filled(20, 10_000), noisy + [13]).size == 1 + 10
+  expect blamed(List.filled(20, 10_000), noisy + [10]).size == 1 + 20
 }
 
-// The chi-square test sees the change in the first 100, though none is significant by itself. Each
-// newcomer is, and it takes 17 of them to make half of the distance.
-test "the significant movers take all the blame once they're half of a spread change" {
+// Each newcomer is far more striking than the first 100, and it takes 6 of them to make half of
+// what chance leaves of the distance.
+test "the most striking movers take all the blame once they account for a spread change" {
   reference = List.filled(100, 10_000)
   spread = List.filled(50, 14) + List.filled(50, 6)
-  expect blamed(reference, spread + List.filled(16, 8)).size == 16 + 50
-  expect blamed(reference, spread + List.filled(17, 8)).size == 17
+  expect blamed(reference, spread + List.filled(5, 8)).size == 5 + 50
+  newcomers = each(6, 16, 17)
+  expect blamed(reference, spread + List.filled(newcomers, 8)).size == newcomers
 }
 
-test "a mover that shifted exactly half as far as the biggest is named" {
-  expect blamed([2000, 2000, 2000, 0], [100, 100, 200, 200], Thresholds { min_distance: 0.2 })
-    == [:category(3), :category(0), :category(1)]
+// The first newcomer is 2/5 of the items and the second is 2/9, which is half as striking.
+test "a mover that's exactly half as striking as the last one needed is named" {
+  reference = List.filled(17, 1000)
+  thresholds = Thresholds { min_distance: 0.3 }
+  expect blamed(reference, List.filled(17, 100) + [1800, 1000], thresholds)
+    == [:category(17), :category(18)]
+  expect blamed(reference, List.filled(16, 100) + [101, 1800, 999], thresholds) == [:category(17)]
 }
 
 // The newcomers are a sixth of the recent items, and the distance is a third.
-test "significant movers that are exactly half of a spread change take all the blame" {
+test "newcomers that are half of a spread change take all the blame" {
   recent = List.filled(50, 16) + List.filled(50, 4) + List.filled(20, 10)
   expect blamed(List.filled(100, 10_000), recent).size == 20
 }
@@ -116,7 +126,14 @@ test "significant movers that are exactly half of a spread change take all the b
 test "a category whose share didn't move isn't named, even if any distance will do" {
   recent = List.filled(30, 17) + List.filled(30, 3) + List.filled(40, 10)
   named = blamed(List.filled(100, 10_000), recent, Thresholds { min_distance: 0.0 })
-  expect named == range_of(60).map(category => Group<Int>.category(category))
+  expect named == range_of(30).map(offset => Group<Int>.category(30 + offset))
+}
+
+// The first shift is the least that there can be with these totals.
+test "the slightest move is more striking than none" {
+  totals = Counts { reference: 1 << 55, recent: (1 << 55) + 1 }
+  expect strikingness(Counts { reference: (1 << 55) - 1, recent: 1 << 55 }, totals) > 0
+  expect strikingness(totals, totals) == 0
 }
 
 fn names_all(named: [Group<Int>], from: Int, to: Int) -> Bool {

@@ -4,9 +4,7 @@ part summary
 
 import ./chance { chance_distance, is_significantly_large, significant_movers_reach }
 import ./mix { Mix }
-import ./movers {
-  Mover, accounts_for, gap, is_measured, is_ranked, rank, responsible, to_blame, total_shift,
-}
+import ./movers { Mover, accounts_for, gap, is_measured, is_ranked, rank, responsible, total_shift }
 import ./numbers { Fraction, NonNegative, Positive, is_ratio, ratio }
 import ./pooling {
   Group, category_count, is_common, is_expected, own_p_value, pool, side_by_side, stands_alone,
@@ -140,17 +138,6 @@ internal fn compare<C: Key + Copy + Owned>(
     is_least_p_value(result.p_value, spread, result.movers)
   }
 
-  claim if result.has_drifted() {
-    spread = spread_p_value(result.movers, result.totals, thresholds.min_expected)
-    is_spread = spread <= thresholds.max_p_value
-    identical(
-      result.responsible,
-      to_blame(
-        result.movers, result.totals, is_spread, thresholds.min_distance, thresholds.max_p_value,
-      ),
-    )
-  }
-
   // Whatever that rule is, it names only movers, the biggest first, and enough of them.
   claim if result.has_drifted() {
     accounts_for(result.responsible, result.totals, result.distance - result.chance_distance)
@@ -187,9 +174,9 @@ internal fn compare<C: Key + Copy + Owned>(
 
   report.verdict = judge(report, thresholds)
   if report.has_drifted() {
-    is_spread = spread <= thresholds.max_p_value
+    excess = report.distance - report.chance_distance
     report.responsible =
-      responsible(report.movers, totals, is_spread, thresholds.min_distance, thresholds.max_p_value)
+      responsible(report.movers, totals, excess, thresholds.min_distance, thresholds.max_p_value)
   }
 
   report

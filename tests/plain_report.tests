@@ -192,29 +192,26 @@ fn Study.verdict(self, groups: [Row]) -> Verdict {
   if is_large { :not_significant } else { :not_large }
 }
 
-// The squared shift over the sum of the two shares.
+// The squared shift over the sum of the two shares, and the same again for the rest of the items.
+// Each is rounded up to a multiple of 1 / whole.
 fn Study.strikingness(self, row: Row) -> Int {
-  @rise(row).pow(2) / (row.after * @before.sum() + row.before * @after.sum())
+  if @rise(row) == 0 { return 0 }
+  others = Row { ..row, before: @before.sum() - row.before, after: @after.sum() - row.after }
+  [row, others].sum(each => {
+    @rise(each).pow(2).ceil_div(each.after * @before.sum() + each.before * @after.sum())
+  })
 }
 
 fn Study.responsible(self, groups: [Row]) -> List<Row> {
   if @verdict(groups) != :drift { return [] }
-  significant = groups.filter(row => @is_significant(row))
-  is_spread = @spread_p_value(groups) <= @thresholds.max_p_value
-  is_explained = 4 * @moved(significant) >= @moved(groups)
+  wanted = (@distance(groups) - @chance_distance(groups)) / 2.0
+  most_striking = groups.sorted_by(row => -@strikingness(row))
+  var taken = 1
+  while F64(@moved(most_striking[..taken])) / F64(@whole()) < wanted { taken += 1 }
 
-  var suspects = copy significant, bar = significant.map(row => @rise(row).abs()).max() else 0
-  if is_spread and not is_explained {
-    others = groups.filter(row => not @is_significant(row))
-    leader = others.sorted_by(row => -@strikingness(row))[0]
-    suspects =
-      groups.filter(row => @is_significant(row) or @strikingness(row) >= @strikingness(leader) / 4)
-    bar = @rise(leader).abs()
-  }
-
-  suspects.filter(row => @rise(row) != 0).filter(row => {
-    moved = @rise(row).abs()
-    F64(moved) / F64(@whole()) >= @thresholds.min_distance or 2 * moved >= bar
+  groups.filter(row => @rise(row) != 0).filter(row => {
+    2 * @strikingness(row) >= @strikingness(most_striking[taken - 1])
+      or (@is_significant(row) and @shift(row) >= @thresholds.min_distance)
   })
 }
 
