@@ -158,3 +158,30 @@ test "the largest span takes the largest batch, and no more" {
   expect monitor.add_batch(mix([("b", each(1, limit))])) fails :too_many
   expect monitor.recent() == mix([("a", limit - 1), ("b", 1)])
 }
+
+fn stores(count_for: fn(Int) -> Int) -> Mix<Int> {
+  Mix.of_counts(Map.of_pairs(List.filled_by(1000, store => (store, count_for(store)))))
+}
+
+test "a change that's spread over a batch far larger than the window is drift, every time" {
+  var monitor = Monitor.new(stores(_ => 1000))
+  batch = stores(store => if store < 500 { 1300 } else { 700 })
+  for _ in 0..20 {
+    monitor.add_batch(batch)
+    report = monitor.report()
+    expect report.verdict == :drift and report.totals.recent == 10_000
+  }
+}
+
+test "the reference itself isn't drift as a batch, and is seldom significant" {
+  reference = stores(_ => 1000)
+  var monitor = Monitor.new(reference), significant = 0
+  for _ in 0..200 {
+    monitor.add_batch(reference)
+    report = monitor.report()
+    expect not report.has_drifted()
+    if report.p_value <= 0.01 { significant += 1 }
+  }
+
+  expect significant <= 6
+}
