@@ -284,3 +284,85 @@ test "a huge batch with a regular pattern keeps its share of errors" {
   // The tolerance is 4 standard deviations.
   expect alarms <= 2 and (errors - 20_000).abs() <= 540
 }
+
+fn add_shuffled(edit monitor: Monitor<Int>, batch: Mix<Int>, edit rng: Rng) {
+  var items = List<Int>()
+  for category, count in batch.counts { items.grow_by(count, category) }
+  rng.shuffle(edit items)
+  for item in items { monitor.add(item) }
+}
+
+// The Kolmogorov-Smirnov statistic of two samples that are the same size.
+fn largest_gap(first: [Int], second: [Int]) -> F64 {
+  a = first.sorted()
+  b = second.sorted()
+  gaps = (a + b).map(x => (a.partition_point(y => y <= x) - b.partition_point(y => y <= x)).abs())
+  F64(gaps.max() else 0) / F64(a.size)
+}
+
+// Two monitors get the same calls, but one gets each batch as shuffled items. The batch may start
+// partway through a block, and may be partly forgotten at once or later. If the two are alike, a
+// gap of 0.17 has a chance of about 1 in a million.
+test "what's kept of a batch varies just as what's kept of its shuffled items does" {
+  set_time_limit(120s)
+  var rng = random.new(each(0..40))
+  span = Span { blocks: rng.between(2, 5), block_size: rng.between(1, 60) }
+  size = span.block_size else panic("it has a size")
+  batch = sample(edit rng, long_tail(rng.between(2, 8)), rng.between(1, 8 * size))
+  (items_before, rotations_after) = (rng.below(size), rng.below(span.blocks))
+
+  var batched = Monitor.new(batch, span, Thresholds { min_items: 1 })
+  var single = copy batched
+  var from_batch = List<Mix<Int>>(), from_items = List<Mix<Int>>()
+  for _ in 0..500 {
+    for _ in 0..span.blocks {
+      batched.rotate()
+      single.rotate()
+    }
+
+    for _ in 0..items_before {
+      batched.add(-1)
+      single.add(-1)
+    }
+
+    batched.add_batch(batch)
+    add_shuffled(edit single, batch, edit rng)
+    for _ in 0..rotations_after {
+      batched.rotate()
+      single.rotate()
+    }
+
+    from_batch.push(batched.recent())
+    from_items.push(single.recent())
+  }
+
+  for category, _ in batch.counts {
+    expect largest_gap(
+      from_batch.map(mix => mix.count_of(category)),
+      from_items.map(mix => mix.count_of(category)),
+    ) < 0.17
+  }
+}
+
+// Half of the categories rise by `change` and half fall, which single items catch only some of the
+// time. The tolerance is at least 4 standard deviations.
+test "a change is caught in a batch as often as in its shuffled items" {
+  set_time_limit(120s)
+  (categories, change) = each((2, 0.21), (20, 0.22), (150, 0.28))
+  batch_size = each(1500, 10_000)
+  weights = List.filled_by(categories, i => if i % 2 == 0 { 1.0 + change } else { 1.0 - change })
+
+  var rng = random.new(8)
+  var batched = Monitor.new(sample(edit rng, even(categories), 200_000), Span { block_size: 100 })
+  var single = copy batched
+  var in_batches = 0, in_items = 0
+  for _ in 0..200 {
+    batch = sample(edit rng, weights, batch_size)
+    batched.add_batch(batch)
+    add_shuffled(edit single, batch, edit rng)
+    if batched.report().has_drifted() { in_batches += 1 }
+    if single.report().has_drifted() { in_items += 1 }
+  }
+
+  expect 40 < in_items < 190 and (in_batches - in_items).abs() <= 40
+}
