@@ -34,6 +34,8 @@
 16. The same calls always give the same reports.
 17. What's left of a batch that's partly forgotten is a fair sample of it, whatever the order of its
     categories, so rules 7 and 12 hold for batches too.
+18. Giving my items as a batch doesn't hide a change that I'd be told of if I shuffled them and added them
+    singly, except by chance.
 
 ## Other rules
 - A threshold that's met exactly is met. Distances, shares and shifts are rounded down to 15 decimal

@@ -93,8 +93,8 @@ fn main() {
 }
 ```
 ```text
-200: 9700
-404: 290
+200: 9685
+404: 305
 500: 10
 ```
 
@@ -103,11 +103,11 @@ blocks are forgotten as usual. With no block size, it all goes in the newest blo
 one block keeps the order of its categories, and an empty one changes nothing. You can use batches,
 single items and rotations in any order.
 
-Each block gets its share of every category, to within a few items, so what's left of a batch that's
-partly forgotten still looks like the whole. Shares are rounded up or down by lot, with a fixed seed, so
-the same calls always give the same reports. A rare category may be rounded away along with the
-forgotten part. To keep every item of your last few batches, make `block_size` `none` and call `rotate`
-before each.
+The items are dealt out to the blocks as if you'd shuffled them and added them singly, so what's left of a
+batch that's partly forgotten is a random sample of it. A change is caught as often as it would be that
+way, and false alarms are as rare. The seed is fixed, so the same calls always give the same reports. A
+rare category may be lost along with the forgotten part. To keep every item of your last few batches, make
+`block_size` `none` and call `rotate` before each.
 
 The time and memory that a batch takes go by its categories and the live blocks that it fills, and not by
 its items. With no block size, it also adds up the live blocks' totals, to check the limit.
@@ -242,8 +242,8 @@ The proofs are checked with Text or Int as the category, and suppose that memory
   from the blocks that it pushes out, a batch adds exactly its own counts to the recent ones. If part of
   it is already forgotten, it adds no more than those. It's refused exactly when the live blocks would
   hold more than 2^56 items, and a refused or empty batch changes nothing. All this is proved of the
-  monitor's blocks. That `monitor.add_batch` passes your batch on to them, and that each block gets its
-  share of every category, are only tested.
+  monitor's blocks. That `monitor.add_batch` passes your batch on to them, and that each block gets a
+  random sample of it, are only tested.
 - **Pooling.** Unless a mix is empty, a category has a mover, with its own counts, exactly when it's
   common by your `min_expected` or its own p-value meets your `max_p_value`. One pool has all the other
   items, so none is lost.
@@ -295,10 +295,10 @@ The proofs are checked with Text or Int as the category, and suppose that memory
   `min_expected` to 20.
 - That an unchanged stream trips a watch no more often than `max_p_value` allows, on random streams with
   up to 200 watches, and by exact sums down to 1e-9. Watches don't use the chi-square test.
-- That the rounding of a batch's shares favors no category, and that an unchanged stream of batches keeps
-  to `max_p_value`, even if they're sorted, have a regular pattern or are larger than the window. That
-  covers false alarms, and not missed ones. If a batch is much larger than the window, a change that's
-  spread over many categories can get "No drift", though single items would catch it (REVIEWS.md, bug 1).
+- That a batch is dealt out as its shuffled items would be, and that a change is caught as often in
+  either. The draws are compared with their exact chances, and with single items. An unchanged stream of
+  batches keeps to `max_p_value`, even if they're sorted, have a regular pattern or are larger than the
+  window.
 - That a batch in one block keeps its order, that the same calls give the same reports, and that a
   refused batch's error is `:too_many`.
 - Which watch an error names.

@@ -115,8 +115,8 @@ pub fn Monitor.add(edit self, category: C) {
 }
 
 // Counts a batch of items that are newer than all the others. They fill blocks as that many single
-// items would, and each of those blocks gets its share of every category. It fails with
-// :too_many, and changes nothing, if the live blocks would then hold more than 2^56 items.
+// items would, if they came in a random order. It fails with :too_many, and changes nothing, if the
+// live blocks would then hold more than 2^56 items.
 pub fn Monitor.add_batch(edit self, batch: Mix<C>) fails CountError { @window.add_batch(batch) }
 
 // Starts a new block now, and forgets the oldest if there would be too many. Call this on a timer

@@ -1,11 +1,14 @@
-// Splits a mix into parts that each look like the whole.
+// Splits a mix into parts, as if its items had been shuffled and then dealt out.
 //
 // A monitor can forget one part of a batch and keep another. If the parts were cut in the order of
-// the categories, what's kept would look like drift.
+// the categories, what's kept would look like drift. If each had its exact share of every category,
+// it would lack the noise that a report allows for, and a real change would be taken for that
+// noise.
 
 import random { Rng }
 import ./mix { Mix }
 import ./numbers { Positive }
+import ./sampling { Urn }
 
 // Cuts a mix into blocks of `size` items, of which the last may have fewer. It keeps halving, since
 // taking off one block at a time would visit every category for each block.
@@ -53,7 +56,7 @@ internal fn into_blocks<C: Key + Copy + Owned>(
   blocks
 }
 
-// Returns `wanted` of the items, and the rest. Both keep the order of the categories.
+// Returns a random sample of `wanted` items, and the rest. Both keep the order of the categories.
 internal fn split<C: Key + Copy + Owned>(
   mix: Mix<C>,
   wanted: Size,
@@ -68,85 +71,19 @@ internal fn split<C: Key + Copy + Owned>(
     result.0.count_of(category) + result.1.count_of(category) == mix.count_of(category)
   }
 
-  claim every category, count in mix.counts {
-    is_share(result.0.count_of(category), count, wanted, mix.total)
-  }
-
-  shares = apportion(mix.counts.values(), mix.total, wanted, edit rng)
-  var first = Mix<C>.new(), rest = Mix<C>.new(), at = 0
+  var first = Mix<C>.new(), rest = Mix<C>.new()
   for category, count in mix.counts {
-    invariant 0 <= at <= shares.size
-      and identical(_rest.entry_list(), mix.counts.entry_list()[at..])
-    invariant first.total == shares[..at].sum()
-    invariant first.total + rest.total == mix.counts.values()[..at].sum()
+    invariant first.total + rest.total + _rest.entry_list().sum(entry => entry.value) == mix.total
+    invariant first.total <= wanted and rest.total <= mix.total - wanted
     invariant every key: C {
       first.count_of(key) + rest.count_of(key) == if _rest.has(key) { 0 } else { mix.count_of(key) }
     }
 
-    invariant every key, whole in mix.counts {
-      _rest.has(key) or is_share(first.count_of(key), whole, wanted, mix.total)
-    }
-
-    share = shares[at]
-    if share > 0 { first.increase(category, share) }
-    if share < count { rest.increase(category, count - share) }
-    at += 1
+    left = mix.total - first.total - rest.total
+    drawn = Urn { total: left, marked: count, wanted: wanted - first.total }.draw(edit rng)
+    if drawn > 0 { first.increase(category, drawn) }
+    if drawn < count { rest.increase(category, count - drawn) }
   }
 
   (first, rest)
-}
-
-// Scales counts that add up to `total` so that they add up to `wanted`. Each is rounded up or down,
-// and its fraction is its chance of going up. A fixed rule for that, such as the largest remainder,
-// would round all the rare categories the same way, or all that are in step with some pattern.
-//
-// This is the pivotal method (Deville and Tillé, 1998). One count at a time is undecided, and holds
-// the fractions that haven't yet made a whole item. Those are in units of 1 / total.
-fn apportion(counts: [Int], total: Size, wanted: Size, edit rng: Rng) -> List<Int> {
-  proved require every count in counts { count > 0 }
-  proved require wanted <= total and total == counts.sum()
-
-  claim never panics
-  claim terminates
-  claim result.size == counts.size and result.sum() == wanted
-  claim every at, share in result { is_share(share, counts[at], wanted, total) }
-
-  var shares = List<Int>(), undecided = 0, held = 0
-  for at, count in counts {
-    invariant shares.size == at and (held == 0 or 0 < held < total)
-    invariant shares.sum() * total + held == counts[..at].sum() * wanted
-
-    // Every share is already a fair one, and the undecided one can still be rounded up.
-    invariant every done, share in shares { is_share(share, counts[done], wanted, total) }
-    invariant if held > 0 {
-      0 <= undecided < at and shares[undecided] * total < counts[undecided] * wanted
-    }
-
-    scaled = i128(count) * wanted
-    fraction = Int(scaled % total)
-    shares.push(Int(scaled / total))
-    if fraction == 0 { continue }
-
-    held += fraction
-    if held < total {
-      // One of the two stays rounded down, and the other holds both fractions.
-      if rng.below(held) < fraction { undecided = at }
-    } else {
-      // One of the two is rounded up, and the other holds what's left.
-      held -= total
-      if rng.below(total - held) < total - fraction {
-        shares[undecided] += 1
-        undecided = at
-      } else {
-        shares[at] += 1
-      }
-    }
-  }
-
-  shares
-}
-
-// Whether `share` is count * wanted / total, rounded up or down.
-spec fn is_share(share: Int, count: Int, wanted: Int, total: Int) -> Bool {
-  0 <= share <= count and -total < share * total - count * wanted < total
 }

@@ -1,14 +1,24 @@
 import ./helpers { mix_of }
 import ./mix { max_total }
 
-test "each part of a split has its share of every category, in the same order" {
-  var rng = random.new(1)
-  (first, rest) = split(mix_of([24_250, 725, 25]), 15_000, edit rng)
-  expect first.counts.keys() == [0, 1, 2] and first.counts.values() == [14_550, 435, 15]
-  expect rest.counts.keys() == [0, 1, 2] and rest.counts.values() == [9700, 290, 10]
+// Whether a part has about its share of each category. The tolerance is at least 10 standard
+// deviations.
+fn looks_like(part: Mix<Int>, whole: Mix<Int>) -> Bool {
+  whole.counts.all((category, count) => {
+    share = Int(i128(count) * part.total / whole.total)
+    (part.count_of(category) - share).abs() <= 5 * (min(count, part.total).isqrt() + 1)
+  })
 }
 
-test "a split loses nothing, and is within an item of each exact share" (
+test "each part of a split has about its share of every category, in the same order" {
+  mix = mix_of([24_250, 725, 25])
+  var rng = random.new(1)
+  (first, rest) = split(mix, 15_000, edit rng)
+  expect first.counts.keys() == [0, 1, 2] and looks_like(first, mix)
+  expect rest.counts.keys() == [0, 1, 2] and looks_like(rest, mix)
+}
+
+test "a split loses nothing, and is close to each exact share" (
   counts: List<u8>,
   point: Size,
   seed: Int,
@@ -23,26 +33,29 @@ test "a split loses nothing, and is within an item of each exact share" (
   expect first.total == wanted and rest.total == mix.total - wanted
   for category, count in mix.counts {
     expect first.count_of(category) + rest.count_of(category) == count
-    error = i128(first.count_of(category)) * mix.total - i128(count) * wanted
-    expect -mix.total < error < mix.total
   }
+
+  expect looks_like(first, mix) and looks_like(rest, mix)
 }
 
-// The tolerance is at least 4 standard deviations.
+// The tolerance is 4 standard deviations.
 test "on average a category gets its exact share, however rare and wherever it comes" {
   mix = mix_of([1, 7, 1, 1, 30, 2, 5, 3])
   wanted = each(1, 10, 23, 49)
   var rng = random.new(2), sums = Mix<Int>.new()
   for _ in 0..10_000 { sums.absorb(split(mix, wanted, edit rng).0) }
   for category, count in mix.counts {
-    expect (sums.count_of(category) - 10_000 * count * wanted / mix.total).abs() <= 200
+    variance = 10_000 * count * (50 - count) * wanted * (50 - wanted) / (50 * 50 * 49)
+    expect (sums.count_of(category) - 10_000 * count * wanted / 50).abs() <= 4 * variance.isqrt()
   }
 }
 
-test "each block has its share of every category" {
+test "each block has about its share of every category" {
+  mix = mix_of([24_250, 725, 25])
   var rng = random.new(3)
-  blocks = into_blocks(mix_of([24_250, 725, 25]), 3000, edit rng)
-  expect blocks == List.filled(8, mix_of([2910, 87, 3])) + [mix_of([970, 29, 1])]
+  blocks = into_blocks(mix, 3000, edit rng)
+  expect blocks.map(block => block.total) == List.filled(8, 3000) + [1000]
+  expect blocks.all(block => looks_like(block, mix))
 }
 
 type BlockSize = Int where 1 <= it <= 300

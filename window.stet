@@ -19,8 +19,8 @@ pub data Span {
 internal type Window<C: Key + Copy + Owned> {
   internal readonly span: Span,
   blocks: Deque<Mix<C>>,
-  // Rounds the shares of a batch's blocks. Its seed is fixed, so the same calls give the same
-  // reports, and it's kept so that a batch that's repeated isn't always rounded the same way.
+  // Deals a batch's items out to its blocks. Its seed is fixed, so the same calls give the same
+  // reports, and it's kept so that a batch that's repeated isn't always dealt the same way.
   rng: Rng,
 }
   claim 1 <= @blocks.size <= @span.blocks

@@ -104,7 +104,10 @@ fn wide_batch() {
   started = Clock.monotonic()
   var monitor = Monitor.new(batch, Span { blocks: 100_000, block_size: 10 })
   monitor.add_batch(batch)
-  is_right = monitor.recent() == Mix.of(batch.counts.keys())
+
+  // A random million of its items miss 1 / e of the categories, give or take about 300.
+  recent = monitor.recent()
+  is_right = recent.total == 1_000_000 and (recent.counts.size - 632_121).abs() <= 1500
   check(is_right, "a batch of a million categories into 100,000 blocks", started)
 }
 

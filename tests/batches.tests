@@ -100,8 +100,12 @@ test "a healthy batch that's larger than the window raises no alarm, in either o
   counts: List<(Text, Int)> = [("200", 24_250), ("404", 725), ("500", 25)]
   var monitor = watching_server_errors()
   monitor.add_batch(mix(each(counts, counts.reversed())))
-  expect monitor.recent() == mix([("200", 9700), ("404", 290), ("500", 10)])
   expect not monitor.report().has_alarm()
+
+  // The tolerances are 4 standard deviations.
+  recent = monitor.recent()
+  expect recent.total == 10_000 and recent.counts.size == 3
+  expect (recent.count_of("404") - 290).abs() <= 52 and (recent.count_of("500") - 10).abs() <= 9
 }
 
 test "the same calls give the same reports" (batches: List<[u8; 3]>) {
