@@ -439,3 +439,24 @@ test "a distance is rounded down to 15 places before it meets its threshold" {
   expect compared([10 * tenth, 0], [9 * tenth, tenth]).verdict == :drift
   expect compared([10 * tenth, 0], [9 * tenth + 1, tenth - 1]).verdict == :not_large
 }
+
+test "a stream that's mostly pooled gets no all-clear" {
+  reference = [100_000] + List.filled(9000, 100)
+  expect compared(reference, [1000] + List.filled(900, 10)).summary().lines()[0]
+    == "Can't tell (most items are in rare categories): distance 0.0%, p = 1.0000"
+  expect compared(reference, [1000] + List.filled(9000, 0) + List.filled(9000, 1)).verdict
+    == :too_many_new
+}
+
+test "a few strays that leave the pool don't turn \"Can't tell\" into \"No drift\"" {
+  (strays, verdict) = each((3, "too_sparse"), (4, "mostly_pooled"))
+  recent = List.filled(2499, 4) + List.filled(7501, 0) + [strays]
+  report = compared(List.filled(10_000, 100), recent)
+  expect report.verdict.name == verdict and not report.has_alarm()
+}
+
+test "a pool has to have more than half of the recent items to be most of them" {
+  reference = [500_000] + List.filled(5000, 100)
+  expect compared(reference, [5000] + List.filled(5000, 1)).verdict == :not_large
+  expect compared(reference, [4999, 2] + List.filled(4999, 1)).verdict.name == "mostly_pooled"
+}
