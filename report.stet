@@ -92,6 +92,13 @@ internal fn compare<C: Key + Copy + Owned>(
     ratio(i128(items_only_in(recent, reference)), recent.total) < thresholds.min_distance
   }
 
+  // Nor is there one unless at least half of the recent items were tested in their own category.
+  claim if result.verdict is :not_large | :not_significant {
+    every mover in result.movers {
+      mover.group is not :pooled or 2 * mover.counts.recent <= recent.total
+    }
+  }
+
   claim are_entries_for(
     result.watches, watches, reference, recent, thresholds.min_items, thresholds.max_p_value,
   )
