@@ -36,6 +36,7 @@
     categories, so rules 7 and 12 hold for batches too.
 18. Giving my items as a batch doesn't hide a change that I'd be told of if I shuffled them and added them
     singly, except by chance.
+19. I'm never told "No drift" when more than half of my recent items are pooled.
 
 ## Other rules
 - A threshold that's met exactly is met. Distances, shares and shifts are rounded down to 15 decimal

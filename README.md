@@ -157,6 +157,7 @@ its items. With no block size, it also adds up the live blocks' totals, to check
   | `:too_sparse` | Can't tell | Every category was pooled. |
   | `:too_many_new` | Can't tell | There's a newcomer, and `new_share` meets `min_distance`. |
   | `:too_noisy` | Can't tell | The distance and the p-value meet your thresholds, but the distance passes neither check. |
+  | `:mostly_pooled` | Can't tell | The pool has more than half of the recent items. |
   | `:not_large` | No drift | The distance is below `min_distance`. |
   | `:not_significant` | No drift | The p-value is above `max_p_value`. |
 
@@ -218,9 +219,9 @@ The statistics assume that items are independent, so a bursty stream raises more
 does asking for more reports. Chance adds to the distance too, when a small window is split among many
 categories, and then a few stray newcomers can be enough for `:too_noisy`. A larger window or
 `min_expected` lessens that. Rare categories that only trade places with each other don't count as
-drift, even if they're most of the stream. If enough of them are new, the verdict is `:too_many_new`,
-but a change among those that the reference has isn't seen. So if the pool's share is large, "No drift"
-says little: look at `disappearances`, use a larger window, or watch the categories that matter.
+drift. If enough of them are new, the verdict is `:too_many_new`, and if they're most of the recent
+items it's `:mostly_pooled`. But a change inside a smaller pool can still go unseen. So if the pool's share
+is large, look at `disappearances`, use a larger window, or watch the categories that matter.
 
 ## What's proved
 
@@ -256,6 +257,8 @@ The proofs are checked with Text or Int as the category, and suppose that memory
 - **New items.** `new_share` is the exact share of the recent items that the reference has no category
   for, rounded down to 15 places. If there are any, and it meets `min_distance`, the verdict is never
   `:not_large` or `:not_significant`.
+- **Pooled items.** If the pool has more than half of the recent items, the verdict is never `:not_large`
+  or `:not_significant`.
 - **Significance.** The report's p-value is never above a mover's own, which allows for how many
   categories there are. The chi-square test is only given groups that both mixes would be expected to
   have 5 items of. The proof stops at what the two tests work out, so it doesn't say that a real change

@@ -38,6 +38,7 @@ pub type Verdict =
   | too_sparse       // Every category was pooled, so there was nothing to compare.
   | too_many_new     // There are newcomers, and new_share meets min_distance.
   | too_noisy        // The difference is significant, but too much of the distance may be chance.
+  | mostly_pooled    // The pool has more than half of the recent items, so few were tested.
   | not_large        // The distance is below min_distance.
   | not_significant  // The distance is large, but could be chance.
 
@@ -279,6 +280,10 @@ spec fn has_true_verdict<C>(report: Report<C>, thresholds: Thresholds) -> Bool {
   has_tripped = any entry in report.watches { entry.status is :tripped }
   is_quiet = has_enough and not is_drift and not has_tripped
   can_tell = is_quiet and not is_all_pooled and not is_largely_new
+  is_mostly_pooled = any mover in report.movers {
+    mover.group is :pooled and 2 * mover.counts.recent > report.totals.recent
+  }
+
   match report.verdict {
     :too_few_items => not has_enough
     :drift => has_enough and is_drift
@@ -286,8 +291,9 @@ spec fn has_true_verdict<C>(report: Report<C>, thresholds: Thresholds) -> Bool {
     :too_sparse => is_quiet and is_all_pooled
     :too_many_new => is_quiet and not is_all_pooled and is_largely_new
     :too_noisy => can_tell and is_large and is_significant
-    :not_large => can_tell and not is_large
-    :not_significant => can_tell and is_large and not is_significant
+    :mostly_pooled => can_tell and not (is_large and is_significant) and is_mostly_pooled
+    :not_large => can_tell and not is_mostly_pooled and not is_large
+    :not_significant => can_tell and not is_mostly_pooled and is_large and not is_significant
   }
 }
 
@@ -319,7 +325,13 @@ fn judge<C>(report: Report<C>, thresholds: Thresholds) -> Verdict {
   if report.watches.any(entry => entry.has_tripped()) { return :watch_tripped }
   if report.movers.all(mover => mover.group is :pooled) { return :too_sparse }
   if not report.newcomers.is_empty() and report.new_share >= min_distance { return :too_many_new }
-  if not is_large { :not_large } else if is_significant { :too_noisy } else { :not_significant }
+  if is_large and is_significant { return :too_noisy }
+  if report.movers.any(mover => is_majority_pool(mover, report.totals)) { return :mostly_pooled }
+  if is_large { :not_significant } else { :not_large }
+}
+
+fn is_majority_pool<C>(mover: Mover<C>, totals: Counts) -> Bool {
+  mover.group is :pooled and 2 * mover.counts.recent > totals.recent
 }
 
 fn square(x: F64) -> F64 { x * x }

@@ -81,7 +81,7 @@ test "a long tail that's all renamed gets no all-clear" {
     == "Can't tell (too many items are new): distance 0.0%, p = 1.0000"
 
   unchanged = compared(reference, [100] + List.filled(4900, 1))
-  expect unchanged.verdict == :not_large and unchanged.new_share == 0.0
+  expect unchanged.verdict == :mostly_pooled and unchanged.new_share == 0.0
 }
 
 test "newcomers that hold exactly min_distance of the recent items are too many" {
@@ -449,14 +449,14 @@ test "a stream that's mostly pooled gets no all-clear" {
 }
 
 test "a few strays that leave the pool don't turn \"Can't tell\" into \"No drift\"" {
-  (strays, verdict) = each((3, "too_sparse"), (4, "mostly_pooled"))
+  (strays, verdict) = each((3, Verdict.too_sparse), (4, Verdict.mostly_pooled))
   recent = List.filled(2499, 4) + List.filled(7501, 0) + [strays]
   report = compared(List.filled(10_000, 100), recent)
-  expect report.verdict.name == verdict and not report.has_alarm()
+  expect report.verdict == verdict and not report.has_alarm()
 }
 
 test "a pool has to have more than half of the recent items to be most of them" {
   reference = [500_000] + List.filled(5000, 100)
   expect compared(reference, [5000] + List.filled(5000, 1)).verdict == :not_large
-  expect compared(reference, [4999, 2] + List.filled(4999, 1)).verdict.name == "mostly_pooled"
+  expect compared(reference, [4999, 2] + List.filled(4999, 1)).verdict == :mostly_pooled
 }

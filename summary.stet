@@ -27,6 +27,7 @@ table headline(verdict: Verdict) -> Str {
   :too_sparse      => "Can't tell (every category is too rare)"
   :too_many_new    => "Can't tell (too many items are new)"
   :too_noisy       => "Can't tell (too much of the distance may be chance)"
+  :mostly_pooled   => "Can't tell (most items are in rare categories)"
   :not_large       => "No drift (not large)"
   :not_significant => "No drift (not significant)"
   :watch_tripped   => "Alert (a watch has tripped)"
@@ -39,7 +40,7 @@ claim every verdict: Verdict {
     and headline(verdict).starts_with("Alert") == (verdict is :watch_tripped)
     and headline(verdict).starts_with("No drift") == (verdict is :not_large | :not_significant)
     and headline(verdict).starts_with("Can't tell")
-      == (verdict is :too_few_items | :too_sparse | :too_many_new | :too_noisy)
+      == (verdict is :too_few_items | :too_sparse | :too_many_new | :too_noisy | :mostly_pooled)
 }
 
 fn list_line<T>(label: Str, items: [T], max_listed: Positive, text_of: fn(T) -> Text) -> Text {

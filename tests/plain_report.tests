@@ -189,6 +189,8 @@ fn Study.verdict(self, groups: [Row]) -> Verdict {
   if groups.all(row => row.group is :pooled) { return :too_sparse }
   if @new_share() > 0.0 and @new_share() >= @thresholds.min_distance { return :too_many_new }
   if meets_thresholds { return :too_noisy }
+  pooled = @categories().filter(row => @is_pooled(row)).sum(row => row.after)
+  if pooled > @after.sum() - pooled { return :mostly_pooled }
   if is_large { :not_significant } else { :not_large }
 }
 
