@@ -121,6 +121,21 @@ fn many_batches() {
   check(is_right, "a million batches through 100,000 blocks", started)
 }
 
+fn week_of_batches() {
+  started = Clock.monotonic()
+  reference = Mix<Text>.of_counts(Map.of_pairs([("a", 1000), ("b", 1000), ("c", 1000)]))
+  batch = Mix<Text>.of_counts(Map.of_pairs([("a", 5), ("b", 5), ("c", 5)]))
+  var monitor = Monitor.new(reference, Span { blocks: 86_400, block_size: none })
+  for _ in 0..604_800 {
+    monitor.rotate()
+    monitor.add_batch(batch)
+  }
+
+  is_right = monitor.recent().counts.values() == [432_000, 432_000, 432_000]
+  is_quick = Clock.monotonic() - started < 5s
+  check(is_right and is_quick, "a week of one-second batches with no block size", started)
+}
+
 fn main() {
   long_stream()
   many_categories()
@@ -129,4 +144,5 @@ fn main() {
   huge_batches()
   wide_batch()
   many_batches()
+  week_of_batches()
 }
