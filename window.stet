@@ -1,5 +1,6 @@
 // Keeps the counts of a stream's recent items in rotating blocks.
 
+import cost
 import random { Rng }
 import ./filling { fills_further, fills_newest, with_more, with_one_more }
 import ./mix { CountError, Mix, max_total, too_many_items }
@@ -110,6 +111,9 @@ fn Window.would_overflow(self, rotations: Size, more: Size) -> Bool {
 
   claim never panics
   claim result == (@sizes()[expired..].sum() + more > max_total)
+
+  // Every batch asks this, so it mustn't take longer for a window with more blocks.
+  claim cost.steps() <= rotations + 1
 
   // Most windows are too small to need adding up.
   if @span.block_size is some(size) and i128(@blocks.size) * size + more <= max_total {
