@@ -110,7 +110,7 @@ rare category may be lost along with the forgotten part. To keep every item of y
 `block_size` `none` and call `rotate` before each.
 
 The time and memory that a batch takes go by its categories and the live blocks that it fills, and not by
-its items. With no block size, it also adds up the live blocks' totals, to check the limit.
+its items or the size of the window.
 
 ## Calls
 
@@ -309,7 +309,8 @@ The proofs are checked with Text or Int as the category, and suppose that memory
   the order of ties, and the text of the summary, with its rounding and quoting.
 - Speed. test/large.stet runs 20 million items (20 to 45 ns each, by the machine), a report on 1.2
   million categories (under a second), and 100,000 watches on 2 million categories (under 3 seconds).
-  It also runs batches of a trillion items (under a millisecond each), and one of a million categories
-  into 100,000 blocks (about a second).
+  It also runs batches of a trillion items (under a millisecond each), one of a million categories
+  into 100,000 blocks (1 to 2 seconds), and a week of one-second batches with no block size (under a
+  second).
 
 **Checked on every call:** that each setting is in its range. One that isn't panics where it's made.

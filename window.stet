@@ -15,16 +15,19 @@ pub data Span {
   block_size: Positive? = 1000,
 }
 
-// The live blocks, oldest first. The last one is being filled. There's no running total beside
-// them, so an item costs one lookup and nothing has to be subtracted when a block expires.
+// The live blocks, oldest first. The last one is being filled. There's no running mix beside them,
+// so an item costs one lookup and no category has to be subtracted when a block expires.
 internal type Window<C: Key + Copy + Owned> {
   internal readonly span: Span,
   blocks: Deque<Mix<C>>,
+  // How many items are in the blocks before the newest, so that a batch needn't add them up.
+  older_items: i128,
   // Deals a batch's items out to its blocks. Its seed is fixed, so the same calls give the same
   // reports, and it's kept so that a batch that's repeated isn't always dealt the same way.
   rng: Rng,
 }
   claim 1 <= @blocks.size <= @span.blocks
+  claim @older_items == @live()[..@blocks.size - 1].sum(block => block.total)
   claim if @span.block_size is some(limit) {
     every block in @live() { block.total <= limit }
   }
@@ -32,7 +35,7 @@ internal type Window<C: Key + Copy + Owned> {
 internal fn Window.new(span: Span) -> Window<C> {
   claim result.span == span and result.live().size == 1 and result.live()[0].total == 0
 
-  Window { span, blocks: Deque.of([Mix<C>.new()]), rng: random.new(0) }
+  Window { span, blocks: Deque.of([Mix<C>.new()]), older_items: 0, rng: random.new(0) }
 }
 
 // Counts one item. A full block isn't rotated until the next item needs room, so that a window
@@ -41,7 +44,14 @@ internal fn Window.add(edit self, category: C) {
   claim @has_added(old self, category)
   claim @sizes() == with_one_more((old self).sizes(), @span)
 
-  if @span.block_size == @blocks[@blocks.size - 1].total { @rotate() }
+  // Most items need no rotation, and find their block only once.
+  edit newest = @blocks[@blocks.size - 1]
+  if @span.block_size != newest.total {
+    newest.increase(category, 1)
+    return
+  }
+
+  @rotate()
   @blocks[@blocks.size - 1].increase(category, 1)
 }
 
@@ -115,31 +125,28 @@ fn Window.would_overflow(self, rotations: Size, more: Size) -> Bool {
   // Every batch asks this, so it mustn't take longer for a window with more blocks.
   claim cost.steps() <= rotations + 1
 
-  // Most windows are too small to need adding up.
-  if @span.block_size is some(size) and i128(@blocks.size) * size + more <= max_total {
-    return false
-  }
-
-  var items = i128(more)
-  for at in max(@blocks.size + rotations - @span.blocks, 0)..@blocks.size {
-    items += @blocks[at].total
-  }
-
+  var items = @older_items + @blocks[@blocks.size - 1].total + more
+  for at in 0..@blocks.size + rotations - @span.blocks { items -= @blocks[at].total }
   items > max_total
 }
 
 // Starts an empty block, and forgets the oldest if there would be too many. It does so even if the
 // current block is empty, so that a caller's timer ages items out while the stream is quiet.
-internal fn Window.rotate(edit self) {
+internal inline fn Window.rotate(edit self) {
   claim @has_rotated(old self)
 
   @push(Mix<C>.new())
 }
 
-fn Window.push(edit self, take block: Mix<C>) {
+// This and `rotate` are inline because `add` is slower without that, if the blocks are tiny.
+inline fn Window.push(edit self, take block: Mix<C>) {
   proved require if @span.block_size is some(size) { block.total <= size }
 
-  if @blocks.size == @span.blocks { @blocks.pop_front() }
+  @older_items += @blocks[@blocks.size - 1].total
+  if @blocks.size == @span.blocks and @blocks.pop_front() is some(oldest) {
+    @older_items -= oldest.total
+  }
+
   @blocks.push_back(block)
 }
 
