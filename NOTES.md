@@ -1,10 +1,7 @@
 # Notes
 
 ## Open questions about the spec
-- Should a single item be refused when the live blocks already hold 2^56? Only a batch is, since
-  `monitor.add` can't fail and the ticket for batches doesn't change that. Going past the limit with
-  single items panics, in that `add` or in the next `recent` or `report`. That used to take decades, and
-  one batch can now reach the limit.
+None.
 
 ## Rules that must always hold
 1. My recent counts add up exactly to the items in the live blocks.

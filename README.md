@@ -122,7 +122,7 @@ its items or the size of the window.
 | `Monitor.new(reference, span, thresholds)` | Starts watching. The last two have defaults. It fails if the reference or the span is too small ever to meet `min_items`. |
 | `Watches.of(list)` | Accepts a list of watches. It fails if one has no categories, or two have the same name. The error names the first watch that's at fault. |
 | `monitor.set_watches(watches)` | Replaces the monitor's watches, of which it starts with none. It fails in the same way if one is for a fall and the reference has none of its categories, as it could never trip. |
-| `monitor.add(category)` | Counts an item, in constant time (amortized). If the newest block is full, it rotates first. |
+| `monitor.add(category)` | Counts an item, in constant time (amortized). If the newest block is full, it rotates first. It can't fail. Taking the live blocks past 2^56 items this way is the caller's mistake, and panics, in that call or in a `recent` or `report` while they hold too many. |
 | `monitor.add_batch(mix)` | Counts a batch. It fails with `:too_many`, and changes nothing, if the live blocks would then hold more than 2^56 items. Those that it would push out don't count. |
 | `monitor.rotate()` | Starts a new block now, and forgets the oldest if there would be too many. |
 | `monitor.recent()` | Returns the mix of the live blocks. |

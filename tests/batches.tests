@@ -1,6 +1,8 @@
 // Tries batches through the interface that users see.
 
 import drift { Mix, Monitor, Positive, Span, Thresholds, Watch, Watches }
+import sim
+import tasks
 
 const trillion = 1_000_000_000_000
 const limit = 1 << 56
@@ -130,6 +132,18 @@ test "a batch is refused if the live blocks would hold more than 2^56 items" {
   monitor.rotate()
   monitor.add_batch(mix([("b", 2)]))
   expect monitor.recent() == mix([("b", 3)])
+}
+
+test "single items that go past 2^56 panic, at once or in the next report" {
+  sim.allow_panics(1)
+  rotates = each(false, true)
+  expect tasks.isolated(() => {
+    var monitor = monitor_of(2, none)
+    monitor.add_batch(mix([("a", limit)]))
+    if rotates { monitor.rotate() }
+    monitor.add("b")
+    monitor.report().totals.recent
+  }) fails tasks.StopReport { .. }
 }
 
 test "items that a batch pushes out don't count toward the limit" {
