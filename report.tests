@@ -460,3 +460,17 @@ test "a pool has to have more than half of the recent items to be most of them" 
   expect compared(reference, [5000] + List.filled(5000, 1)).verdict == :not_large
   expect compared(reference, [4999, 2] + List.filled(4999, 1)).verdict == :mostly_pooled
 }
+
+test "a summary gives shares as many places as it takes to tell them apart" {
+  expect compared([10_000_000, 100], [10_000_000, 3000]).summary().lines()[2]
+    == "  movers: 1 0.00% -> 0.03%, 0 100.00% -> 99.97%"
+  expect compared([6000, 4000], [600, 400]).summary().lines()[2]
+    == "  movers: 0 60.0% -> 60.0%, 1 40.0% -> 40.0%"
+}
+
+test "a summary quotes a category that ends in a blank Braille pattern" {
+  reference = Mix<Text>.of_counts(Map.of_pairs([("DE", 1000)]))
+  recent = Mix<Text>.of_counts(Map.of_pairs([("DE\u{2800}", 1000)]))
+  expect compare(reference, recent, Thresholds {}).summary().lines()[2]
+    == `  responsible: "DE\u{2800}", DE`
+}

@@ -302,6 +302,15 @@ test "a summary rounds a watch's shares to the nearest" {
   expect report.summary().lines()[3] == "  tripped: missing 33.333% -> 66.667% (404)"
 }
 
+test "a summary gives a tripped watch's shares enough places to tell them apart" {
+  errors = Watch<Text> { name: "errors", categories: ["err"], direction: :rise }
+  report = watched(mix([("ok", 1_000_000_000)]), mix([("ok", 9_999_960), ("err", 40)]), [errors])
+  expect report.summary().lines()[2..4] == [
+    "  tripped: errors 0.0000% -> 0.0004% (err)",
+    "  movers: err 0.0000% -> 0.0004%, ok 100.0000% -> 99.9996%",
+  ]
+}
+
 test "a summary quotes a watch's name, and its categories, as it does any category" {
   (text, shown) = each(
     ("", `""`),
