@@ -1,4 +1,5 @@
 import ./helpers { mix_of }
+import ./watches { Watch }
 
 fn compared(
   reference: [Int],
@@ -473,4 +474,72 @@ test "a summary quotes a category that ends in a blank Braille pattern" {
   recent = Mix<Text>.of_counts(Map.of_pairs([("DE\u{2800}", 1000)]))
   expect compare(reference, recent, Thresholds {}).summary().lines()[2]
     == `  responsible: "DE\u{2800}", DE`
+}
+
+// Unicode calls these printable, and doesn't let a screen ignore them, but they have nothing to
+// draw.
+test "every character that's blank by design is escaped" {
+  code = each(
+    0x2800,    // BRAILLE PATTERN BLANK
+    0x1_3441,  // EGYPTIAN HIEROGLYPH FULL BLANK
+    0x1_3442,  // EGYPTIAN HIEROGLYPH HALF BLANK
+    0x1_6fe4,  // KHITAN SMALL SCRIPT FILLER
+    0x1_d159,  // MUSICAL SYMBOL NULL NOTEHEAD
+  )
+
+  c = Char.of(u32(code)) else panic("it's a character")
+  expect category_text("DE{c}") == `"DE\u{` + code.hex(1) + `}"`
+}
+
+test "characters that can be seen stay as they are, even if they look like others" {
+  category = each("e\u{301}", "\u{e9}", "D\u{415}", "\u{2801}")
+  expect category_text(category) == category
+}
+
+// A share as a percentage, by long division, with a half rounded up.
+fn divided(count: Int, total: Int, places: Int) -> Text {
+  var units: i128 = 0, left = i128(count)
+  for _ in 0..places + 2 {
+    units = 10 * units + 10 * left / total
+    left = 10 * left % total
+  }
+
+  digits = "{if 2 * left >= total { units + 1 } else { units }}".pad_start(places + 1, '0')
+  "{digits[..digits.size - places]}.{digits[digits.size - places..]}%"
+}
+
+type Bits = Int where 0 <= it <= 56
+
+// The recent count is within an item of the reference's share, so the two are as close as can be.
+test "two shares read the same only if they're equal, and have no more places than that takes" (
+  bits: [Bits; 3],
+  noise: [u64; 3],
+) {
+  [first, second, part] = List.filled_by(3, i => 1 + Int(noise[i] % (u64(1) << bits[i]))) else {
+    panic("there are three")
+  }
+
+  before = min(part, first)
+  after = min(Int(i128(before) * second / first) + each(0, 1), second)
+  watches = Watches.of([Watch<Int> { name: "w", categories: [0] }])
+  reference = mix_of([before, first - before])
+  var report = compare(reference, mix_of([after, second - after]), Thresholds {}, watches)
+  report.watches[0].status = :tripped
+
+  (label, counts, usual) =
+    each(("  tripped: ", report.watches[0].counts, 3), ("  movers: ", report.movers[0].counts, 1))
+
+  line = report.summary(1).lines().first_where(line => line.starts_with(label)) else panic("listed")
+  [from, to] = line.words().filter(word => word.ends_with("%")) else panic("it has two shares")
+  are_equal = i128(counts.reference) * second == i128(counts.recent) * first
+  expect (from == to) == are_equal
+
+  places = from.size - (from.find('.') else 0) - 2
+  if places == usual { return }
+  expect places > usual and not are_equal
+  expect from == divided(counts.reference, first, places)
+  expect to == divided(counts.recent, second, places)
+  for fewer in usual + 1..places {
+    expect divided(counts.reference, first, fewer) == divided(counts.recent, second, fewer)
+  }
 }
