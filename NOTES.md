@@ -57,6 +57,8 @@ None.
 - A summary puts a category in quotes if it's empty, has a space at either end or a character that
   can't be seen, begins with a quote, or reads like the pool's label. Unseen characters are written as
   in `"DE\u{d}"`. A comma isn't a reason to quote, since tuples and records have them.
+- A summary's extra places come from the exact shares, with a half rounded up. So it tells two shares
+  apart even if they agree in the 15 places that a report keeps.
 - Adding a count of 0 doesn't make a category known.
 - A setting outside its range is the caller's mistake, and panics. `Positive.of`, `Fraction.of`,
   `Level.of` and `Factor.of` check a number that comes from outside.

@@ -213,7 +213,10 @@ its items or the size of the window.
     first, and ties keep the watch's order.
 - `summary()` rounds the headline's distance down and its p-value up, so that neither seems to meet a
   threshold that it missed. The movers' shares are rounded to the nearest. So are those of the tripped
-  watches, which each get a line, with or without drift.
+  watches, which each get a line, with or without drift. If two shares differ but would read the same,
+  both get the fewest extra decimal places that tell them apart.
+  - A category with a character that can't be seen is quoted, as in `"DE\u{2800}"`. Letters that only look
+    alike, such as a Latin and a Cyrillic "E", stay as they are, so two categories can still look the same.
 
 The statistics assume that items are independent, so a bursty stream raises more false alarms, and so
 does asking for more reports. Chance adds to the distance too, when a small window is split among many

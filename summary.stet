@@ -13,8 +13,8 @@ pub fn Report.summary<C: Shown>(self, max_listed: Positive = 5) -> Text {
     "{headline(@verdict)}: distance {distance_text(@distance)}, {p_text(@p_value)}",
     "  items: {@totals.recent.with_commas()} recent, {@totals.reference.with_commas()} in the reference",
     list_line("responsible", @responsible, max_listed, mover => group_text(mover.group)),
-    tripped_lines(@watches, max_listed),
-    list_line("movers", @movers, max_listed, mover => mover_text(mover)),
+    tripped_lines(@watches, @totals, max_listed),
+    list_line("movers", @movers, max_listed, mover => mover_text(mover, @totals)),
     list_line("new", @newcomers, max_listed, tally => tally_text(tally)),
     list_line("gone", @disappearances, max_listed, tally => tally_text(tally)),
   ]
@@ -53,20 +53,45 @@ fn list_text<T>(items: [T], max_listed: Positive, text_of: fn(T) -> Text) -> Tex
   listed + if left_out > 0 { " and {left_out.with_commas()} more" } else { "" }
 }
 
-fn tripped_lines<C: Shown>(entries: [WatchEntry<C>], max_listed: Positive) -> Text {
+fn tripped_lines<C: Shown>(entries: [WatchEntry<C>], totals: Counts, max_listed: Positive) -> Text {
   entries
-    .filter_map(entry => if entry.has_tripped() { tripped_line(entry, max_listed) } else { none })
+    .filter_map(entry => if entry.has_tripped() {
+      tripped_line(entry, totals, max_listed)
+    } else {
+      none
+    })
     .join("\n")
 }
 
-fn tripped_line<C: Shown>(entry: WatchEntry<C>, max_listed: Positive) -> Text {
-  shares = "{percent(entry.reference_share, 3)} -> {percent(entry.recent_share, 3)}"
+fn tripped_line<C: Shown>(entry: WatchEntry<C>, totals: Counts, max_listed: Positive) -> Text {
+  shares = shares_text(entry.reference_share, entry.recent_share, entry.counts, totals, 3)
   categories = list_text(entry.responsible, max_listed, category => category_text(category))
   "  tripped: {category_text(entry.name)} {shares} ({categories})"
 }
 
-fn mover_text<C: Shown>(mover: Mover<C>) -> Text {
-  "{group_text(mover.group)} {percent(mover.reference_share)} -> {percent(mover.recent_share)}"
+fn mover_text<C: Shown>(mover: Mover<C>, totals: Counts) -> Text {
+  shares = shares_text(mover.reference_share, mover.recent_share, mover.counts, totals, 1)
+  "{group_text(mover.group)} {shares}"
+}
+
+// Two shares that differ do so by at least 1 / 2^112, which shows in the 32nd place of a
+// percentage.
+const max_places = 32
+type Places = Int where 1 <= it <= max_places
+
+// If the shares differ but would read the same, they get the fewest extra places that tell them
+// apart. Those come from the counts, since a report's shares stop at 15 places.
+fn shares_text(before: F64, after: F64, counts: Counts, totals: Counts, usual: Places) -> Text {
+  var from = percent(before, usual), to = percent(after, usual)
+  if scaled_change(counts, totals) != 0 {
+    for places in usual + 1..=max_places {
+      if from != to { break }
+      from = exact_percent(counts.reference, totals.reference, places)
+      to = exact_percent(counts.recent, totals.recent, places)
+    }
+  }
+
+  "{from} -> {to}"
 }
 
 fn group_text<C: Shown>(group: Group<C>) -> Text {
@@ -99,7 +124,13 @@ fn category_text<C: Shown>(category: C) -> Text {
 }
 
 fn is_visible(c: Char) -> Bool {
-  unicode.is_printable(c) and not unicode.is_default_ignorable(c)
+  unicode.is_printable(c) and not unicode.is_default_ignorable(c) and not is_blank(c)
+}
+
+// Unicode counts these as ordinary characters, but they have nothing to draw: the blanks of Braille
+// and of Egyptian hieroglyphs, the Khitan filler and the null notehead.
+fn is_blank(c: Char) -> Bool {
+  c is '\u{2800}' | '\u{13441}' | '\u{13442}' | '\u{16fe4}' | '\u{1d159}'
 }
 
 fn tally_text<C: Shown>(tally: Tally<C>) -> Text {
@@ -107,6 +138,16 @@ fn tally_text<C: Shown>(tally: Tally<C>) -> Text {
 }
 
 fn percent(fraction: F64, places: Int = 1) -> Text { "{(fraction * 100.0).to_fixed(places)}%" }
+
+// Like percent, but with every digit right. Only a report that was made by hand has a total of 0
+// here.
+fn exact_percent(count: Size, total: Size, places: Places) -> Text {
+  // This is 10^places, which may be too large for an Int.
+  unit = i128(10.pow(places / 2)) * 10.pow(places - places / 2)
+  units = unit.mul_div(100 * count, total, :half_up) else 0
+  decimals = "{units % unit}".pad_start(places, '0')
+  "{units / unit}.{decimals}%"
+}
 
 // The headline's numbers are rounded away from drift, so that neither seems to meet a threshold
 // that it missed.
