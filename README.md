@@ -266,9 +266,11 @@ The proofs are checked with Text or Int as the category, and suppose that memory
   categories there are. The chi-square test is only given groups that both mixes would be expected to
   have 5 items of. The proof stops at what the two tests work out, so it doesn't say that a real change
   is noticed.
-- **Who is named.** Movers are in order of their shift. Some are named exactly when there's drift,
-  biggest first, and their shifts add up to at least half of `distance` − `chance_distance`. That the
-  rule picks the categories that really changed is only tested.
+- **Who is named.** Movers are in order of their shift. Some are named exactly when there's drift, and
+  they're the ones that the rule for `responsible` picks with your thresholds, biggest first. Their exact
+  shifts add up to at least half of `distance` − `chance_distance`. A significant mover that shifted by
+  `min_distance` is among them, and if any group moved, none that didn't is. How striking a mover is, and
+  that the rule picks the categories that really changed, are only tested.
 - **Newcomers and disappearances** are exactly the categories that only one mix has, each listed once
   with its count, most frequent first.
 - **Watches.** `Watches.of` and `set_watches` refuse just the lists that the table of calls says, and
@@ -308,7 +310,7 @@ The proofs are checked with Text or Int as the category, and suppose that memory
 - That a batch in one block keeps its order, that the same calls give the same reports, and that a
   refused batch's error is `:too_many`.
 - Which watch an error names.
-- That a flood of a rare or new category is significant, that a group that didn't move is never named,
+- That a flood of a rare or new category is significant, that there's no drift if no group moved,
   the order of ties, and the text of the summary, with its rounding and quoting.
 - Speed. test/large.stet runs 20 million items (20 to 45 ns each, by the machine), a report on 1.2
   million categories (under a second), and 100,000 watches on 2 million categories (under 3 seconds).

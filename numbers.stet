@@ -35,3 +35,17 @@ internal spec fn is_ratio(value: F64, part: Int, whole: Int) -> Bool {
 internal spec fn ratio_meets(part: Int, whole: Int, threshold: F64) -> Bool {
   any value: F64 { is_ratio(value, part, whole) and value >= threshold }
 }
+
+internal proof fn ratio_grows(less: Int, more: Int, whole: Int, threshold: F64) {
+  require 0 <= less <= more <= whole
+
+  claim if ratio_meets(less, whole, threshold) { ratio_meets(more, whole, threshold) }
+
+  if whole > 0 {
+    low = less * steps / whole
+    high = more * steps / whole
+    prove 0 <= low <= high <= steps
+    prove is_ratio(F64(high) / 1e15, more, whole)
+    prove F64(low) / 1e15 <= F64(high) / 1e15
+  }
+}

@@ -4,7 +4,10 @@ part summary
 
 import ./chance { chance_distance, is_significantly_large, significant_movers_reach }
 import ./mix { Mix }
-import ./movers { Mover, accounts_for, gap, is_measured, is_ranked, rank, responsible, total_shift }
+import ./movers {
+  Mover, accounts_for, all_account_for, are_to_blame, gap, is_fair, is_measured, is_ranked, rank,
+  responsible, total_shift,
+}
 import ./numbers { Fraction, NonNegative, Positive, is_ratio, ratio }
 import ./pooling {
   Group, category_count, is_common, is_expected, own_p_value, pool, side_by_side, stands_alone,
@@ -146,6 +149,17 @@ internal fn compare<C: Key + Copy + Owned>(
     is_least_p_value(result.p_value, spread, result.movers)
   }
 
+  claim if result.has_drifted() {
+    are_to_blame(
+      result.responsible,
+      result.movers,
+      result.totals,
+      result.distance - result.chance_distance,
+      thresholds.min_distance,
+      thresholds.max_p_value,
+    )
+  }
+
   // Whatever that rule is, it names only movers, the biggest first, and enough of them.
   claim if result.has_drifted() {
     accounts_for(result.responsible, result.totals, result.distance - result.chance_distance)
@@ -156,6 +170,14 @@ internal fn compare<C: Key + Copy + Owned>(
   }
 
   claim is_ranked(result.responsible)
+
+  // It doesn't let off a mover that would be a drift by itself, or blame one that didn't move.
+  claim if result.has_drifted() {
+    is_fair(
+      result.responsible, result.movers, result.totals, thresholds.min_distance,
+      thresholds.max_p_value,
+    )
+  }
 
   totals = Counts { reference: reference.total, recent: recent.total }
   var report = Report {
@@ -183,6 +205,7 @@ internal fn compare<C: Key + Copy + Owned>(
   report.verdict = judge(report, thresholds)
   if report.has_drifted() {
     excess = report.distance - report.chance_distance
+    proof all_account_for(report.movers, totals, report.distance, report.chance_distance)
     report.responsible =
       responsible(report.movers, totals, excess, thresholds.min_distance, thresholds.max_p_value)
   }

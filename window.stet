@@ -125,8 +125,16 @@ fn Window.would_overflow(self, rotations: Size, more: Size) -> Bool {
   // Every batch asks this, so it mustn't take longer for a window with more blocks.
   claim cost.steps() <= rotations + 1
 
+  proof items_fit(@live()[..@blocks.size - 1])
   var items = @older_items + @blocks[@blocks.size - 1].total + more
-  for at in 0..@blocks.size + rotations - @span.blocks { items -= @blocks[at].total }
+  prove items == @sizes().sum() + more
+  for at in 0..max(@blocks.size + rotations - @span.blocks, 0) {
+    invariant items == @sizes()[at..].sum() + more
+
+    prove @sizes()[at..].sum() >= 0
+    items -= @blocks[at].total
+  }
+
   items > max_total
 }
 
@@ -142,6 +150,7 @@ internal inline fn Window.rotate(edit self) {
 inline fn Window.push(edit self, take block: Mix<C>) {
   proved require if @span.block_size is some(size) { block.total <= size }
 
+  proof items_fit(@live()[..@blocks.size - 1])
   @older_items += @blocks[@blocks.size - 1].total
   if @blocks.size == @span.blocks and @blocks.pop_front() is some(oldest) {
     @older_items -= oldest.total
@@ -240,4 +249,11 @@ spec fn rotated<C: Key + Copy + Owned>(blocks: [Mix<C>], span: Span) -> [Mix<C>]
 
 spec fn items_of<C: Key + Copy + Owned>(blocks: [Mix<C>], category: C) -> Int {
   blocks.sum(block => block.count_of(category))
+}
+
+// So an i128 can hold the items of any number of blocks.
+proof fn items_fit<C: Key + Copy + Owned>(blocks: [Mix<C>]) {
+  claim 0 <= blocks.sum(block => block.total) <= blocks.size * max_total
+
+  if blocks.size > 0 { items_fit(blocks[..blocks.size - 1]) }
 }
