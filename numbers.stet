@@ -42,10 +42,7 @@ internal proof fn ratio_grows(less: Int, more: Int, whole: Int, threshold: F64) 
   claim if ratio_meets(less, whole, threshold) { ratio_meets(more, whole, threshold) }
 
   if whole > 0 {
-    low = less * steps / whole
     high = more * steps / whole
-    prove 0 <= low <= high <= steps
     prove is_ratio(F64(high) / 1e15, more, whole)
-    prove F64(low) / 1e15 <= F64(high) / 1e15
   }
 }

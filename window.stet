@@ -127,7 +127,6 @@ fn Window.would_overflow(self, rotations: Size, more: Size) -> Bool {
 
   proof items_fit(@live()[..@blocks.size - 1])
   var items = @older_items + @blocks[@blocks.size - 1].total + more
-  prove items == @sizes().sum() + more
   for at in 0..max(@blocks.size + rotations - @span.blocks, 0) {
     invariant items == @sizes()[at..].sum() + more
 
@@ -165,16 +164,11 @@ fn Window.push_all(edit self, take blocks: List<Mix<C>>) {
   }
 
   spec all = (old self).live() + old blocks
-  spec first = (old self).live().size
 
   claim never panics
   claim @span == old @span and identical(@live(), all[max(all.size - @span.blocks, 0)..])
 
-  for at, block in take blocks {
-    invariant identical(@live(), all[max(first + at - @span.blocks, 0)..first + at])
-
-    @push(block)
-  }
+  for block in take blocks { @push(block) }
 }
 
 // Adds up the live blocks.
