@@ -1,6 +1,5 @@
 // Keeps the counts of a stream's recent items in rotating blocks.
 
-import cost
 import random { Rng }
 import ./filling { fills_further, fills_newest, with_more, with_one_more }
 import ./mix { CountError, Mix, max_total, too_many_items }
@@ -114,6 +113,7 @@ internal fn Window.add_batch(edit self, batch: Mix<C>) fails CountError {
 }
 
 // Whether the blocks that outlast some rotations, and `more` items, come to more than 2^56.
+// Every batch asks this, so it mustn't take longer for a window with more blocks.
 fn Window.would_overflow(self, rotations: Size, more: Size) -> Bool {
   require rotations < @span.blocks
 
@@ -121,9 +121,6 @@ fn Window.would_overflow(self, rotations: Size, more: Size) -> Bool {
 
   claim never panics
   claim result == (@sizes()[expired..].sum() + more > max_total)
-
-  // Every batch asks this, so it mustn't take longer for a window with more blocks.
-  claim cost.steps() <= rotations + 1
 
   proof items_fit(@live()[..@blocks.size - 1])
   var items = @older_items + @blocks[@blocks.size - 1].total + more

@@ -1,6 +1,6 @@
 // Runs the package at the size of a busy pipeline, through the interface that its users see.
 
-import drift { Mix, Monitor, Span, Thresholds, Watch, Watches, compare }
+import drift { Mix, Monitor, Positive, Span, Thresholds, Watch, Watches, compare }
 
 fn check(is_right: Bool, what: Str, started: MonotonicTime) {
   if not is_right { panic("wrong answer for {what}") }
@@ -121,19 +121,33 @@ fn many_batches() {
   check(is_right, "a million batches through 100,000 blocks", started)
 }
 
-fn week_of_batches() {
+fn week_of_batches(span: Span) -> Duration {
   started = Clock.monotonic()
   reference = Mix<Text>.of_counts(Map.of_pairs([("a", 1000), ("b", 1000), ("c", 1000)]))
   batch = Mix<Text>.of_counts(Map.of_pairs([("a", 5), ("b", 5), ("c", 5)]))
-  var monitor = Monitor.new(reference, Span { blocks: 86_400, block_size: none })
+  var monitor = Monitor.new(reference, span)
   for _ in 0..604_800 {
     monitor.rotate()
     monitor.add_batch(batch)
   }
 
-  is_right = monitor.recent().counts.values() == [432_000, 432_000, 432_000]
-  is_quick = Clock.monotonic() - started < 5s
-  check(is_right and is_quick, "a week of one-second batches with no block size", started)
+  is_right = monitor.recent().counts.values() == List.filled(3, 5 * min(span.blocks, 604_800))
+  taken = Clock.monotonic() - started
+  size = span.block_size.map(items => "{items}") else "no size"
+  check(is_right and taken < 5s, "a week of batches in {span.blocks} blocks of {size}", started)
+  taken
+}
+
+// A batch's time mustn't go by how many blocks are live, whatever their size.
+fn batches_in_any_span() {
+  usual = week_of_batches(Span { blocks: 86_400, block_size: 1_000_000_000 })
+  sizes: List<Positive?> = [none, 1 << 40, 1 << 56, Int.max_value()]
+  for block_size in sizes {
+    for blocks in [86_400, Int.max_value()] {
+      taken = week_of_batches(Span { blocks, block_size })
+      if taken > usual * 10 + 1s { panic("batches are slow for some spans") }
+    }
+  }
 }
 
 fn main() {
@@ -144,5 +158,5 @@ fn main() {
   huge_batches()
   wide_batch()
   many_batches()
-  week_of_batches()
+  batches_in_any_span()
 }
