@@ -187,6 +187,11 @@ fn pick<C: Copy>(
   claim never panics
   claim identical(result, to_blame(movers, totals, bar, min_distance, max_p_value))
 
+  // The proof needs a long search without this step.
+  prove every mover in movers {
+    scaled_shift(mover.counts, totals) == gap(mover.counts, totals)
+  }
+
   movers.filter(mover => {
     // A min_distance of 0 mustn't name a group that didn't move.
     is_large = mover.shift >= min_distance and scaled_shift(mover.counts, totals) > 0
