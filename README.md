@@ -299,8 +299,9 @@ The proofs are checked with Text or Int as the category, and suppose that memory
   drift in a noisy stream.
 - The rate of false alarms, on random streams and by exact sums. The chi-square test is an
   approximation: with hundreds of categories that are only just common, the rate comes close to a
-  `max_p_value` of 0.001, and passes a stricter one, by as much as 4 times at 1e-9. For those, raise
-  `min_expected` to 20.
+  `max_p_value` of 0.001, and passes a stricter one. With one big category and 1,900 that are only just
+  common, false alarms were 1.1 times what was allowed at 1e-4, 1.7 times at 1e-6 and 4 times at 1e-9. With
+  20 items expected of each, all of those were kept to, so raise `min_expected` to 20.
 - That an unchanged stream trips a watch no more often than `max_p_value` allows, on random streams with
   up to 200 watches, and by exact sums down to 1e-9. Watches don't use the chi-square test.
 - That a batch is dealt out as its shuffled items would be, and that a change is caught as often in
@@ -319,3 +320,4 @@ The proofs are checked with Text or Int as the category, and suppose that memory
   second).
 
 **Checked on every call:** that each setting is in its range. One that isn't panics where it's made.
+`Positive.of`, `Fraction.of`, `Level.of` and `Factor.of` check a number that comes from outside.
