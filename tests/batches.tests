@@ -3,11 +3,10 @@
 import drift { Mix, Monitor, Positive, Span, Thresholds, Watch, Watches }
 import sim
 import tasks
+import ./helpers { mix }
 
 const trillion = 1_000_000_000_000
 const limit = 1 << 56
-
-fn mix(counts: [(Text, Int)]) -> Mix<Text> { Mix.of_counts(Map.of_pairs(counts)) }
 
 fn monitor_of(blocks: Positive, block_size: Positive?) -> Monitor<Text> {
   Monitor.new(mix([("a", 10)]), Span { blocks, block_size }, Thresholds { min_items: 1 })

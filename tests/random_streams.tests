@@ -126,26 +126,37 @@ test "the categories that changed are blamed, and not the steady ones, whatever 
   for times in times_named[..steady.size] { expect times <= 20 }
 }
 
+// A mix of `total` items, of which `count` are in category 0 and the rest in category 1.
+fn count_and_rest(count: Int, total: Int) -> Mix<Int> {
+  Mix.of_counts(Map.of_pairs([(0, count), (1, total - count)]))
+}
+
+// The chance of each count from 0 to `trials`.
+fn binomial_chances(trials: Size, share: F64) -> List<F64> {
+  var chances: List<F64> = [(1.0 - share).powi(trials)]
+  for count in 0..trials {
+    chances.push(chances[count] * F64(trials - count) / F64(count + 1) * share / (1.0 - share))
+  }
+
+  chances
+}
+
 // Sampling can't measure so small a rate, so this adds up the binomial chance of each count that
 // raises an alarm. The reference is large enough to stand for the true mix.
 test "a strict max_p_value is kept to for a category that's only just common" {
   max_p_value = each(1e-2, 1e-3, 1e-6, 1e-9)
   per_thousand = each(6, 8, 20, 100)
   thresholds = Thresholds { min_distance: 0.0, max_p_value }
-  reference = split(per_thousand * 1_000_000, 1_000_000_000)
+  reference = count_and_rest(per_thousand * 1_000_000, 1_000_000_000)
 
-  share = F64(per_thousand) / 1000.0
-  var chance = (1.0 - share).powi(1000), alarm_chance = 0.0
-  for count in 0..=1000 {
-    if compare(reference, split(count, 1000), thresholds).has_drifted() { alarm_chance += chance }
-    chance *= F64(1000 - count) / F64(count + 1) * share / (1.0 - share)
+  var alarm_chance = 0.0
+  for count, chance in binomial_chances(1000, F64(per_thousand) / 1000.0) {
+    if compare(reference, count_and_rest(count, 1000), thresholds).has_drifted() {
+      alarm_chance += chance
+    }
   }
 
   expect alarm_chance <= max_p_value
-}
-
-fn split(count: Int, total: Int) -> Mix<Int> {
-  Mix.of_counts(Map.of_pairs([(0, count), (1, total - count)]))
 }
 
 // Each category has a watch to itself, and another with the next two. Without the correction for
@@ -176,15 +187,6 @@ test "an unchanged stream trips a watch no more often than max_p_value allows, h
   expect false_alarms <= 10
 }
 
-fn binomial_chances(trials: Size, share: F64) -> List<F64> {
-  var chances: List<F64> = [(1.0 - share).powi(trials)]
-  for count in 0..trials {
-    chances.push(chances[count] * F64(trials - count) / F64(count + 1) * share / (1.0 - share))
-  }
-
-  chances
-}
-
 // This adds up the chance of every pair of counts that trips the first watch. If each watch keeps
 // to its part of max_p_value, together they keep to the whole, however they overlap.
 test "a watch keeps to its part of a strict max_p_value, even on a rare category" {
@@ -201,8 +203,12 @@ test "a watch keeps to its part of a strict max_p_value, even on a rare category
   var alarm_chances = List.filled(shares.size, 0.0)
   for reference in 0..=reference_size {
     for recent in 0..=recent_size {
-      report =
-        compare(split(reference, reference_size), split(recent, recent_size), thresholds, watches)
+      report = compare(
+        count_and_rest(reference, reference_size),
+        count_and_rest(recent, recent_size),
+        thresholds,
+        watches,
+      )
       if not report.watches[0].has_tripped() { continue }
       for at in 0..shares.size {
         alarm_chances[at] += before[at][reference] * after[at][recent]

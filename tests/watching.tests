@@ -4,8 +4,7 @@ import drift {
   Counts, Direction, Mix, Monitor, Report, Span, Thresholds, Verdict, Watch, WatchEntry,
   WatchStatus, Watches, compare,
 }
-
-fn mix(counts: [(Text, Int)]) -> Mix<Text> { Mix.of_counts(Map.of_pairs(counts)) }
+import ./helpers { each_with, mix, numbered }
 
 fn codes() -> Mix<Text> { mix([("200", 97_000), ("404", 2900), ("500", 100)]) }
 
@@ -195,12 +194,6 @@ test "nobody is responsible for a watch that hasn't tripped" {
   expect blamed([0], [199], 199).is_empty()
   expect blamed([100, 0], [0, 100], 1000).is_empty()
   expect blamed([0], [1], 1000).is_empty()
-}
-
-fn numbered(from: Int, to: Int) -> List<Text> { List.filled_by(to - from, i => "e{from + i}") }
-
-fn each_with(categories: [Text], count: Int) -> List<(Text, Int)> {
-  categories.map(c => (c, count))
 }
 
 // A hundred rare codes triple, and two hundred others vanish.
