@@ -224,6 +224,7 @@ test "drift is said before a tripped watch" {
   expect report.watches[1].p_value == 1.0
 }
 
+// `:too_few_items` isn't here, since no watch can trip then.
 test "a tripped watch is said before every reason that there's no drift, or no telling" {
   low = numbered(0, 500)
   high = numbered(500, 1000)
@@ -240,6 +241,12 @@ test "a tripped watch is said before every reason that there's no drift, or no t
       each_with(low, 7) + each_with(high, 13) + [("new", 20)],
       copy high,
       Verdict.too_noisy,
+    ),
+    (
+      [("ok", 200)] + each_with(low + high, 1),
+      [("ok", 200)] + each_with(high, 2),
+      copy high,
+      Verdict.mostly_pooled,
     ),
     (
       each_with(["e0", "e1"], 5000),
