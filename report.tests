@@ -1,13 +1,5 @@
-import ./helpers { mix_of }
+import ./helpers { compared, mix_of }
 import ./watches { Watch }
-
-fn compared(
-  reference: [Int],
-  recent: [Int],
-  thresholds: Thresholds = Thresholds {},
-) -> Report<Int> {
-  compare(mix_of(reference), mix_of(recent), thresholds)
-}
 
 test "a large and significant change is drift" {
   report = compared([5000, 3000, 2000], [300, 300, 400])
@@ -213,195 +205,6 @@ test "a mix never drifts from a multiple of itself" (counts: List<u16>, threshol
   expect not report.has_drifted() and report.distance == 0.0 and report.p_value == 1.0
 }
 
-test "a summary says how much it left out" {
-  expect compared([9000, 997, 1, 1, 1], [700, 100, 0, 0, 0, 199, 1]).summary(2) == """
-    Drift: distance 20.0%, p < 0.0001
-      items: 1,000 recent, 10,000 in the reference
-      responsible: 0, 5
-      movers: 0 90.0% -> 70.0%, 5 0.0% -> 19.9% and 2 more
-      new: 5 (199), 6 (1)
-      gone: 2 (1), 3 (1) and 1 more
-    """
-}
-
-test "a summary has no line for an empty list" {
-  expect compared([1], [1]).summary() == """
-    Can't tell (too few items): distance 0.0%, p = 1.0000
-      items: 1 recent, 1 in the reference
-      movers: (rare categories) 100.0% -> 100.0%
-    """
-}
-
-// The summary of a stream in which `category` has taken the place of DE.
-fn summary_with(category: Str) -> Text {
-  reference = Mix<Text>.of_counts(Map.of_pairs([("US", 5000), ("DE", 5000)]))
-  recent = Mix<Text>.of_counts(Map.of_pairs([("US", 500), (Text(category), 500)]))
-  compare(reference, recent, Thresholds {}).summary()
-}
-
-test "a summary quotes a category that couldn't be read as it is" {
-  (category, shown) = each(
-    ("", `""`),
-    ("DE ", `"DE "`),
-    ("DE\r", `"DE\u{d}"`),
-    ("\u{feff}DE", `"\u{feff}DE"`),
-    ("x\nNo drift", `"x\u{a}No drift"`),
-    ("(rare categories)", `"(rare categories)"`),
-    (`"DE"`, `"\"DE\""`),
-    ("Côte d'Ivoire", "Côte d'Ivoire"),
-  )
-
-  expect summary_with(category).lines()[2] == "  responsible: {shown}, DE"
-}
-
-test "a summary escapes a filler that takes up no room, and a category's own backslash" {
-  reference = Mix<Text>.of_counts(Map.of_pairs([("DE", 1000)]))
-  recent = Mix<Text>.of_counts(Map.of_pairs([("DE\u{3164}", 600), (`"a\b`, 400)]))
-  expect compare(reference, recent, Thresholds {}).summary().lines()[2]
-    == `  responsible: DE, "DE\u{3164}", "\"a\\b"`
-}
-
-test "every character that Unicode lets a screen ignore is escaped" {
-  for code in 0..=0x10_ffff {
-    if Char.of(u32(code)) is some(c) and unicode.is_default_ignorable(c) {
-      expect category_text("DE{c}") == `"DE\u{` + code.hex(1) + `}"`
-    }
-  }
-}
-
-// The pieces include an escape, both as the character and spelled out.
-test "no two categories are written the same way" {
-  pieces: List<Text> = ["", "a", " ", `"`, `\`, "\r", `\u{d}`]
-  var written_as = Map<Text, Text>()
-  for first in pieces {
-    for second in pieces {
-      for third in pieces {
-        category = first + second + third
-        expect written_as.get_or_insert(category_text(category), category) == category
-      }
-    }
-  }
-}
-
-test "any category can be seen in each list of a summary, and can't add a line" (
-  gone: Text,
-  new: Text,
-) {
-  if gone == new { return }
-  report = compare(Mix.of(List.filled(200, gone)), Mix.of(List.filled(200, new)), Thresholds {})
-  [_, _, responsible, movers, newcomers, disappearances] = report.summary()
-      .split('\n')
-      .list() else {
-    panic("a category added a line")
-  }
-
-  new_name = newcomers.trim_prefix("  new: ").trim_suffix(" (200)")
-  gone_name = disappearances.trim_prefix("  gone: ").trim_suffix(" (200)")
-  expect responsible == "  responsible: {new_name}, {gone_name}"
-  expect movers == "  movers: {new_name} 0.0% -> 100.0%, {gone_name} 100.0% -> 0.0%"
-  expect new_name != gone_name
-  for name in [new_name, gone_name] {
-    expect not name.is_empty() and unicode.trim(name) == name
-    expect not name.char_list().any(c => c.is_unsafe_to_print())
-  }
-}
-
-// A report that has this verdict, and the first line of its summary.
-fn example_of(verdict: Verdict) -> (Report<Int>, Text) {
-  ones = List.filled(500, 1)
-  zeros = List.filled(500, 0)
-  match verdict {
-    :too_few_items =>
-      (compared([199, 0], [0, 199]), "Can't tell (too few items): distance 100.0%, p < 0.0001")
-    :drift => (compared([50_000, 50_000], [60_000, 40_000]), "Drift: distance 10.0%, p < 0.0001")
-    :watch_tripped => {
-      watches = Watches.of([Watch<Int> { name: "errors", categories: [1] }])
-      report = compare(mix_of([9990, 10]), mix_of([9500, 500]), Thresholds {}, watches)
-      (report, "Alert (a watch has tripped): distance 4.9%, p < 0.0001")
-    }
-    :too_sparse => (
-      compared(ones, zeros + ones),
-      "Can't tell (every category is too rare): distance 0.0%, p = 1.0000",
-    )
-    :too_many_new => (
-      compared([500] + ones, [500] + zeros + ones),
-      "Can't tell (too many items are new): distance 0.0%, p = 1.0000",
-    )
-    :too_noisy => (
-      compared([500, 500], [600, 400]),
-      "Can't tell (too much of the distance may be chance): distance 10.0%, p < 0.0001",
-    )
-    :mostly_pooled => (
-      compared([100] + ones, [100] + ones),
-      "Can't tell (most items are in rare categories): distance 0.0%, p = 1.0000",
-    )
-    :not_large =>
-      (compared([500, 500], [500, 500]), "No drift (not large): distance 0.0%, p = 1.0000")
-    :not_significant =>
-      (compared([100, 100], [124, 76]), "No drift (not significant): distance 12.0%, p = 0.0313")
-  }
-}
-
-test "each verdict has its own headline" {
-  verdict = each(Verdict.all)
-  (report, first_line) = example_of(verdict)
-  expect report.verdict == verdict and report.summary().lines()[0] == first_line
-}
-
-test "a headline rounds the distance down and the p-value up" {
-  (each_before, recent, first_line) = each(
-    (50_000, [59_996, 40_004], "No drift (not large): distance 9.9%, p < 0.0001"),
-    (50_000, [79_000, 21_000], "Drift: distance 29.0%, p < 0.0001"),
-    (100, [120, 80], "No drift (not significant): distance 10.0%, p = 0.0889"),
-  )
-
-  expect compared([each_before, each_before], recent).summary().lines()[0] == first_line
-}
-
-test "a report's own p-value, and a mover's shares, aren't rounded as the headline is" {
-  expect compared([100, 100], [120, 80]).p_value.to_fixed(6) == "0.088846"
-  expect compared([50_000, 50_000], [59_996, 40_004]).summary().lines()[2]
-    == "  movers: 0 50.0% -> 60.0%, 1 50.0% -> 40.0%"
-}
-
-// The numbers in the headline of a report that has this distance and p-value.
-fn shown_numbers(distance: Fraction, p_value: Fraction) -> Text {
-  summary = Report { ..compared([], []), distance, p_value }.summary()
-  summary.lines()[0].trim_prefix("Can't tell (too few items): ")
-}
-
-// These try every threshold that a headline can show, with the nearest numbers on each side of it.
-test "a headline's distance reaches a threshold exactly when the report's does" {
-  for tenths in 0..=1000 {
-    threshold = F64(tenths) / 1000.0
-    shown = "distance {tenths / 10}.{tenths % 10}%, p = 1.0000"
-    expect shown_numbers(threshold, 1.0) == shown
-    if tenths < 1000 {
-      just_short_of_next = (F64(tenths + 1) / 1000.0).nextafter(0.0)
-      expect shown_numbers(just_short_of_next, 1.0) == shown
-    }
-  }
-}
-
-test "a headline's p-value is within a level exactly when the report's is" {
-  expect shown_numbers(0.0, 0.0001.nextafter(0.0)) == "distance 0.0%, p < 0.0001"
-  for units in 1..=10_000 {
-    level = F64(units) / 10_000.0
-    shown = "distance 0.0%, p = {units / 10_000}.{(units % 10_000).zero_pad(4)}"
-    expect shown_numbers(0.0, level) == shown
-    if units > 1 {
-      just_over_last = (F64(units - 1) / 10_000.0).nextafter(1.0)
-      expect shown_numbers(0.0, just_over_last) == shown
-    }
-  }
-}
-
-test "a summary doesn't say that all is well when every category is rare" {
-  ones = List.filled(500, 1)
-  expect compared(ones, List.filled(500, 0) + ones).summary().lines()[0]
-    == "Can't tell (every category is too rare): distance 0.0%, p = 1.0000"
-}
-
 fn groups_of(report: Report<Int>) -> List<Group<Int>> { report.movers.map(mover => mover.group) }
 
 test "the caller's min_expected decides what's pooled" {
@@ -488,38 +291,126 @@ test "a pool has to have more than half of the recent items to be most of them" 
   expect compared(reference, [4999, 2] + List.filled(4999, 1)).verdict == :mostly_pooled
 }
 
+test "a summary says how much it left out" {
+  expect compared([9000, 997, 1, 1, 1], [700, 100, 0, 0, 0, 199, 1]).summary(2) == """
+    Drift: distance 20.0%, p < 0.0001
+      items: 1,000 recent, 10,000 in the reference
+      responsible: 0, 5
+      movers: 0 90.0% -> 70.0%, 5 0.0% -> 19.9% and 2 more
+      new: 5 (199), 6 (1)
+      gone: 2 (1), 3 (1) and 1 more
+    """
+}
+
+test "a summary has no line for an empty list" {
+  expect compared([1], [1]).summary() == """
+    Can't tell (too few items): distance 0.0%, p = 1.0000
+      items: 1 recent, 1 in the reference
+      movers: (rare categories) 100.0% -> 100.0%
+    """
+}
+
+// A report that has this verdict, and the first line of its summary.
+fn example_of(verdict: Verdict) -> (Report<Int>, Text) {
+  ones = List.filled(500, 1)
+  zeros = List.filled(500, 0)
+  match verdict {
+    :too_few_items =>
+      (compared([199, 0], [0, 199]), "Can't tell (too few items): distance 100.0%, p < 0.0001")
+    :drift => (compared([50_000, 50_000], [60_000, 40_000]), "Drift: distance 10.0%, p < 0.0001")
+    :watch_tripped => {
+      watches = Watches.of([Watch<Int> { name: "errors", categories: [1] }])
+      report = compare(mix_of([9990, 10]), mix_of([9500, 500]), Thresholds {}, watches)
+      (report, "Alert (a watch has tripped): distance 4.9%, p < 0.0001")
+    }
+    :too_sparse => (
+      compared(ones, zeros + ones),
+      "Can't tell (every category is too rare): distance 0.0%, p = 1.0000",
+    )
+    :too_many_new => (
+      compared([500] + ones, [500] + zeros + ones),
+      "Can't tell (too many items are new): distance 0.0%, p = 1.0000",
+    )
+    :too_noisy => (
+      compared([500, 500], [600, 400]),
+      "Can't tell (too much of the distance may be chance): distance 10.0%, p < 0.0001",
+    )
+    :mostly_pooled => (
+      compared([100] + ones, [100] + ones),
+      "Can't tell (most items are in rare categories): distance 0.0%, p = 1.0000",
+    )
+    :not_large =>
+      (compared([500, 500], [500, 500]), "No drift (not large): distance 0.0%, p = 1.0000")
+    :not_significant =>
+      (compared([100, 100], [124, 76]), "No drift (not significant): distance 12.0%, p = 0.0313")
+  }
+}
+
+test "each verdict has its own headline" {
+  verdict = each(Verdict.all)
+  (report, first_line) = example_of(verdict)
+  expect report.verdict == verdict and report.summary().lines()[0] == first_line
+}
+
+test "a summary doesn't say that all is well when every category is rare" {
+  ones = List.filled(500, 1)
+  expect compared(ones, List.filled(500, 0) + ones).summary().lines()[0]
+    == "Can't tell (every category is too rare): distance 0.0%, p = 1.0000"
+}
+
+test "a headline rounds the distance down and the p-value up" {
+  (each_before, recent, first_line) = each(
+    (50_000, [59_996, 40_004], "No drift (not large): distance 9.9%, p < 0.0001"),
+    (50_000, [79_000, 21_000], "Drift: distance 29.0%, p < 0.0001"),
+    (100, [120, 80], "No drift (not significant): distance 10.0%, p = 0.0889"),
+  )
+
+  expect compared([each_before, each_before], recent).summary().lines()[0] == first_line
+}
+
+test "a report's own p-value, and a mover's shares, aren't rounded as the headline is" {
+  expect compared([100, 100], [120, 80]).p_value.to_fixed(6) == "0.088846"
+  expect compared([50_000, 50_000], [59_996, 40_004]).summary().lines()[2]
+    == "  movers: 0 50.0% -> 60.0%, 1 50.0% -> 40.0%"
+}
+
+// The numbers in the headline of a report that has this distance and p-value.
+fn shown_numbers(distance: Fraction, p_value: Fraction) -> Text {
+  summary = Report { ..compared([], []), distance, p_value }.summary()
+  summary.lines()[0].trim_prefix("Can't tell (too few items): ")
+}
+
+// These try every threshold that a headline can show, with the nearest numbers on each side of it.
+test "a headline's distance reaches a threshold exactly when the report's does" {
+  for tenths in 0..=1000 {
+    threshold = F64(tenths) / 1000.0
+    shown = "distance {tenths / 10}.{tenths % 10}%, p = 1.0000"
+    expect shown_numbers(threshold, 1.0) == shown
+    if tenths < 1000 {
+      just_short_of_next = (F64(tenths + 1) / 1000.0).nextafter(0.0)
+      expect shown_numbers(just_short_of_next, 1.0) == shown
+    }
+  }
+}
+
+test "a headline's p-value is within a level exactly when the report's is" {
+  expect shown_numbers(0.0, 0.0001.nextafter(0.0)) == "distance 0.0%, p < 0.0001"
+  for units in 1..=10_000 {
+    level = F64(units) / 10_000.0
+    shown = "distance 0.0%, p = {units / 10_000}.{(units % 10_000).zero_pad(4)}"
+    expect shown_numbers(0.0, level) == shown
+    if units > 1 {
+      just_over_last = (F64(units - 1) / 10_000.0).nextafter(1.0)
+      expect shown_numbers(0.0, just_over_last) == shown
+    }
+  }
+}
+
 test "a summary gives shares as many places as it takes to tell them apart" {
   expect compared([10_000_000, 100], [10_000_000, 3000]).summary().lines()[2]
     == "  movers: 1 0.00% -> 0.03%, 0 100.00% -> 99.97%"
   expect compared([6000, 4000], [600, 400]).summary().lines()[2]
     == "  movers: 0 60.0% -> 60.0%, 1 40.0% -> 40.0%"
-}
-
-test "a summary quotes a category that ends in a blank Braille pattern" {
-  reference = Mix<Text>.of_counts(Map.of_pairs([("DE", 1000)]))
-  recent = Mix<Text>.of_counts(Map.of_pairs([("DE\u{2800}", 1000)]))
-  expect compare(reference, recent, Thresholds {}).summary().lines()[2]
-    == `  responsible: "DE\u{2800}", DE`
-}
-
-// Unicode calls these printable, and doesn't let a screen ignore them, but they have nothing to
-// draw.
-test "every character that's blank by design is escaped" {
-  code = each(
-    0x2800,    // BRAILLE PATTERN BLANK
-    0x1_3441,  // EGYPTIAN HIEROGLYPH FULL BLANK
-    0x1_3442,  // EGYPTIAN HIEROGLYPH HALF BLANK
-    0x1_6fe4,  // KHITAN SMALL SCRIPT FILLER
-    0x1_d159,  // MUSICAL SYMBOL NULL NOTEHEAD
-  )
-
-  c = Char.of(u32(code)) else panic("it's a character")
-  expect category_text("DE{c}") == `"DE\u{` + code.hex(1) + `}"`
-}
-
-test "characters that can be seen stay as they are, even if they look like others" {
-  category = each("e\u{301}", "\u{e9}", "D\u{415}", "\u{2801}")
-  expect category_text(category) == category
 }
 
 // A share as a percentage, by long division, with a half rounded up.

@@ -2,7 +2,7 @@
 
 part of report
 
-import unicode
+import ./quoting { pool_label, quote_if_needed }
 
 // Returns a few lines of text. Each list is cut to `max_listed` entries, and says how many it left
 // out, but every tripped watch has a line.
@@ -65,8 +65,8 @@ fn tripped_lines<C: Shown>(entries: [WatchEntry<C>], totals: Counts, max_listed:
 
 fn tripped_line<C: Shown>(entry: WatchEntry<C>, totals: Counts, max_listed: Positive) -> Text {
   shares = shares_text(entry.reference_share, entry.recent_share, entry.counts, totals, 3)
-  categories = list_text(entry.responsible, max_listed, category => category_text(category))
-  "  tripped: {category_text(entry.name)} {shares} ({categories})"
+  categories = list_text(entry.responsible, max_listed, category => quote_if_needed(category))
+  "  tripped: {quote_if_needed(entry.name)} {shares} ({categories})"
 }
 
 fn mover_text<C: Shown>(mover: Mover<C>, totals: Counts) -> Text {
@@ -96,45 +96,13 @@ fn shares_text(before: F64, after: F64, counts: Counts, totals: Counts, usual: P
 
 fn group_text<C: Shown>(group: Group<C>) -> Text {
   match group {
-    :category(category) => category_text(category)
+    :category(category) => quote_if_needed(category)
     :pooled => pool_label
   }
 }
 
-const pool_label = "(rare categories)"
-
-// A category comes from the stream, so its text can be anything. It's quoted and escaped if it
-// could be missed, be taken for another, or break the line.
-fn category_text<C: Shown>(category: C) -> Text {
-  text = "{category}"
-  is_plain = not text.is_empty()
-    and text.trim() == text
-    and not text.starts_with(`"`)
-    and text != pool_label
-    and text.char_list().all(is_visible)
-  if is_plain { return text }
-
-  var quoted = `"`
-  for c in text.chars {
-    if c is '"' | '\\' { quoted.push('\\') }
-    if is_visible(c) { quoted.push_char(c) } else { quoted.add("\\u\{{Int(c).hex(1)}}") }
-  }
-
-  quoted + `"`
-}
-
-fn is_visible(c: Char) -> Bool {
-  unicode.is_printable(c) and not unicode.is_default_ignorable(c) and not is_blank(c)
-}
-
-// Unicode counts these as ordinary characters, but they have nothing to draw: the blanks of Braille
-// and of Egyptian hieroglyphs, the Khitan filler and the null notehead.
-fn is_blank(c: Char) -> Bool {
-  c is '\u{2800}' | '\u{13441}' | '\u{13442}' | '\u{16fe4}' | '\u{1d159}'
-}
-
 fn tally_text<C: Shown>(tally: Tally<C>) -> Text {
-  "{category_text(tally.category)} ({tally.count.with_commas()})"
+  "{quote_if_needed(tally.category)} ({tally.count.with_commas()})"
 }
 
 fn percent(fraction: F64, places: Int = 1) -> Text { "{(fraction * 100.0).to_fixed(places)}%" }
