@@ -12,7 +12,7 @@ import ./numbers { Fraction, NonNegative, Positive, is_ratio, ratio }
 import ./pooling {
   Group, category_count, is_common, is_expected, own_p_value, pool, side_by_side, stands_alone,
 }
-import ./significance { Counts, as_p_value, chi_square_test, scaled_change }
+import ./significance { Counts, as_p_value, chi_square_test }
 import ./tripping { WatchEntry, are_entries_for, watch_entries }
 import ./turnover {
   Tally, is_most_frequent_first, items_only_in, lists_only_in, only_in, total_count,

@@ -1,8 +1,10 @@
-// Writes a report for a person to read.
+// Lays out a report for a person to read. quoting.stet writes the names, and rounding.stet the
+// numbers.
 
 part of report
 
 import ./quoting { pool_label, quote_if_needed }
+import ./rounding { distance_text, p_text, shares_text }
 
 // Returns a few lines of text. Each list is cut to `max_listed` entries, and says how many it left
 // out, but every tripped watch has a line.
@@ -74,26 +76,6 @@ fn mover_text<C: Shown>(mover: Mover<C>, totals: Counts) -> Text {
   "{group_text(mover.group)} {shares}"
 }
 
-// Two shares that differ do so by at least 1 / 2^112, which shows in the 32nd place of a
-// percentage.
-const max_places = 32
-type Places = Int where 1 <= it <= max_places
-
-// If the shares differ but would read the same, they get the fewest extra places that tell them
-// apart. Those come from the counts, since a report's shares stop at 15 places.
-fn shares_text(before: F64, after: F64, counts: Counts, totals: Counts, usual: Places) -> Text {
-  var from = percent(before, usual), to = percent(after, usual)
-  if scaled_change(counts, totals) != 0 {
-    for places in usual + 1..=max_places {
-      if from != to { break }
-      from = exact_percent(counts.reference, totals.reference, places)
-      to = exact_percent(counts.recent, totals.recent, places)
-    }
-  }
-
-  "{from} -> {to}"
-}
-
 fn group_text<C: Shown>(group: Group<C>) -> Text {
   match group {
     :category(category) => quote_if_needed(category)
@@ -104,33 +86,3 @@ fn group_text<C: Shown>(group: Group<C>) -> Text {
 fn tally_text<C: Shown>(tally: Tally<C>) -> Text {
   "{quote_if_needed(tally.category)} ({tally.count.with_commas()})"
 }
-
-fn percent(fraction: F64, places: Int = 1) -> Text { "{(fraction * 100.0).to_fixed(places)}%" }
-
-// Like percent, but with every digit right. Only a report that was made by hand has a total of 0
-// here.
-fn exact_percent(count: Size, total: Size, places: Places) -> Text {
-  // This is 10^places, which may be too large for an Int.
-  unit = i128(10.pow(places / 2)) * 10.pow(places - places / 2)
-  units = unit.mul_div(100 * count, total, :half_up) else 0
-  decimals = "{units % unit}".pad_start(places, '0')
-  "{units / unit}.{decimals}%"
-}
-
-// The headline's numbers are rounded away from drift, so that neither seems to meet a threshold
-// that it missed.
-fn distance_text(distance: Fraction) -> Text { percent(round_down(distance, 1000.0)) }
-
-fn p_text(p_value: Fraction) -> Text {
-  if p_value < 0.0001 { "p < 0.0001" } else { "p = {round_up(p_value, 10_000.0).to_fixed(4)}" }
-}
-
-// Rounds down to a multiple of 1 / steps. The product has a rounding error of its own, so its floor
-// could be a step out. The nearest multiple is compared with `value` instead, as a threshold would
-// be.
-fn round_down(value: F64, steps: F64) -> F64 {
-  nearest = (value * steps).round()
-  (if nearest / steps > value { nearest - 1.0 } else { nearest }) / steps
-}
-
-fn round_up(value: F64, steps: F64) -> F64 { -round_down(-value, steps) }
