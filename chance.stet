@@ -1,9 +1,9 @@
 // Tells the part of a distance that chance could have given from the part that it couldn't.
 
 import math { pi }
+import ./counts { Counts, Move, scaled_whole }
 import ./movers { Mover }
 import ./numbers { Fraction, NonNegative, ratio, ratio_meets }
-import ./significance { Counts, scaled_change }
 
 // About what the distance would be if nothing had changed.
 internal fn chance_distance<C>(movers: [Mover<C>], totals: Counts) -> NonNegative {
@@ -63,11 +63,11 @@ internal fn is_significantly_large<C>(
     invariant 0 <= falls <= movers[..at].sum(each => each.counts.reference) * totals.recent
 
     if mover.p_value > max_p_value { continue }
-    change = scaled_change(mover.counts, totals)
-    if change > 0 { rises += change } else { falls -= change }
+    rise = Move.of(mover.counts, totals).rise()
+    if rise > 0 { rises += rise } else { falls -= rise }
   }
 
-  whole = i128(totals.reference) * totals.recent
+  whole = scaled_whole(totals)
   ratio(rises, whole) >= min_distance or ratio(falls, whole) >= min_distance
 }
 

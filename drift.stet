@@ -3,13 +3,12 @@
 
 pub module
 
-import ./filling { with_more }
-import ./mix { max_total, too_many_items }
+import ./counts
+import ./mix { too_many_items }
 import ./movers
 import ./numbers
 import ./pooling
 import ./report
-import ./significance
 import ./tripping
 import ./turnover
 import ./watches as watching
@@ -38,7 +37,7 @@ pub type Group<C> = pooling.Group<C>
 pub type Tally<C> = turnover.Tally<C>
 pub type WatchEntry<C> = tripping.WatchEntry<C>
 pub type WatchStatus = tripping.WatchStatus
-pub type Counts = significance.Counts
+pub type Counts = counts.Counts
 
 // Watches a stream of categories. C can be any type that can be the key of a Map.
 pub type Monitor<C: Key + Copy + Owned> {

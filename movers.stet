@@ -1,8 +1,8 @@
 // Ranks the groups by how far they moved, and picks out those that are responsible for a drift.
 
+import ./counts { Counts, Move, Shares, gap, scaled_whole }
 import ./numbers { Fraction, NonNegative, is_ratio, ratio, ratio_grows, ratio_meets }
 import ./pooling { Group, Part }
-import ./significance { Counts, scaled_change }
 
 pub data Mover<C> {
   group: Group<C>,
@@ -39,19 +39,21 @@ internal fn rank<C: Key + Copy>(parts: [Part<C>], totals: Counts) -> List<Mover<
       == parts.count(part => part.group == :category(category))
   }
 
-  claim every mover in result { is_measured(mover, totals) }
+  claim every mover in result { has_true_shares(mover, totals) }
 
-  whole = i128(totals.reference) * totals.recent
-  var movers = parts.map(part => Mover {
-    group: part.group,
-    counts: part.counts,
-    reference_share: ratio(part.counts.reference, totals.reference),
-    recent_share: ratio(part.counts.recent, totals.recent),
-    shift: ratio(scaled_shift(part.counts, totals), whole),
-    p_value: part.p_value,
+  var movers = parts.map(part => {
+    shares = Shares.of(part.counts, totals)
+    Mover {
+      group: part.group,
+      counts: part.counts,
+      reference_share: shares.reference,
+      recent_share: shares.recent,
+      shift: shares.shift,
+      p_value: part.p_value,
+    }
   })
 
-  movers.sort_by(mover => (-mover.shift, scaled_change(mover.counts, totals) < 0))
+  movers.sort_by(mover => (-mover.shift, Move.of(mover.counts, totals).rise() < 0))
   movers
 }
 
@@ -62,17 +64,10 @@ internal spec fn is_ranked<C>(movers: [Mover<C>]) -> Bool {
 }
 
 // Whether a mover's shares and shift are those of its counts.
-internal spec fn is_measured<C>(mover: Mover<C>, totals: Counts) -> Bool {
+internal spec fn has_true_shares<C>(mover: Mover<C>, totals: Counts) -> Bool {
   is_ratio(mover.reference_share, mover.counts.reference, totals.reference)
     and is_ratio(mover.recent_share, mover.counts.recent, totals.recent)
     and is_ratio(mover.shift, gap(mover.counts, totals), totals.reference * totals.recent)
-}
-
-// The difference between a group's two shares, over the common denominator of both totals.
-internal spec fn gap(counts: Counts, totals: Counts) -> Int {
-  before = counts.reference * totals.recent
-  after = counts.recent * totals.reference
-  max(before, after) - min(before, after)
 }
 
 // Returns the movers to name for a drift, in the order that they're given. `excess` is the distance
@@ -131,7 +126,7 @@ fn last_needed<C>(movers: [Mover<C>], totals: Counts, excess: F64) -> i128 {
   prove are_within(movers, totals)
   var steps = movers.map(mover => Step {
     strikingness: strikingness(mover.counts, totals),
-    shift: scaled_shift(mover.counts, totals),
+    shift: Move.of(mover.counts, totals).shift(),
   })
 
   proof gaps_fit(movers, totals)
@@ -143,7 +138,7 @@ fn last_needed<C>(movers: [Mover<C>], totals: Counts, excess: F64) -> i128 {
   prove steps.sum(step => step.shift) == movers.sum(mover => gap(mover.counts, totals))
   prove steps.sum(step => step.shift) <= 2 * totals.reference * totals.recent
 
-  whole = i128(totals.reference) * totals.recent
+  whole = scaled_whole(totals)
   var moved: i128 = 0
   for at, step in steps {
     invariant moved == steps[..at].sum(each => each.shift)
@@ -189,12 +184,12 @@ fn pick<C: Copy>(
 
   // The proof needs a long search without this step.
   prove every mover in movers {
-    scaled_shift(mover.counts, totals) == gap(mover.counts, totals)
+    Move.of(mover.counts, totals).shift() == gap(mover.counts, totals)
   }
 
   movers.filter(mover => {
     // A min_distance of 0 mustn't name a group that didn't move.
-    is_large = mover.shift >= min_distance and scaled_shift(mover.counts, totals) > 0
+    is_large = mover.shift >= min_distance and Move.of(mover.counts, totals).shift() > 0
     2 * strikingness(mover.counts, totals) >= bar or (is_large and mover.p_value <= max_p_value)
   })
 }
@@ -210,12 +205,13 @@ fn strikingness(counts: Counts, totals: Counts) -> i128 {
   claim 0 <= result <= 2 * gap(counts, totals)
   claim (result == 0) == (gap(counts, totals) == 0)
 
-  shift = scaled_shift(counts, totals)
+  move = Move.of(counts, totals)
+  shift = move.shift()
   if shift == 0 { return 0 }
 
   // These are 2 * s and 2 * (1 - s), and 1 / s + 1 / (1 - s) is 1 / (s * (1 - s)).
-  shares = i128(counts.recent) * totals.reference + i128(counts.reference) * totals.recent
-  rest = 2 * i128(totals.reference) * totals.recent - shares
+  shares = i128(move.before) + move.after
+  rest = 2 * scaled_whole(totals) - shares
   square_over(shift, shares) + square_over(shift, rest)
 }
 
@@ -438,10 +434,6 @@ proof fn filter_keeps_rank<C: Copy>(movers: [Mover<C>], keep: fn(Mover<C>) -> Bo
   }
 }
 
-// A shift multiplied by both totals. Shifts are added up in this form, since two rounded sixths are
-// less than a rounded third.
-fn scaled_shift(counts: Counts, totals: Counts) -> i128 { scaled_change(counts, totals).abs() }
-
 // The movers' shifts added up, and multiplied by both totals.
 internal fn total_shift<C>(movers: [Mover<C>], totals: Counts) -> i128 {
   proved require movers.sum(mover => mover.counts.reference) <= totals.reference
@@ -459,7 +451,7 @@ internal fn total_shift<C>(movers: [Mover<C>], totals: Counts) -> i128 {
       <= movers[..at].sum(each => each.counts.recent) * totals.reference
         + movers[..at].sum(each => each.counts.reference) * totals.recent
 
-    total += scaled_shift(mover.counts, totals)
+    total += Move.of(mover.counts, totals).shift()
   }
 
   total

@@ -1,8 +1,9 @@
 // Decides which categories can be tested by themselves, and pools the rest.
 
+import ./counts { Counts }
 import ./mix { Mix }
 import ./numbers { Fraction, Positive }
-import ./significance { Counts, as_p_value, split_chance }
+import ./significance { as_p_value, split_chance }
 
 // What's tested as a unit: one category, or all those that are too rare.
 pub type Group<C> = category(C) | pooled

@@ -3,16 +3,17 @@
 part summary
 
 import ./chance { chance_distance, is_significantly_large, significant_movers_reach }
+import ./counts { Counts, gap, scaled_whole, totals_of }
 import ./mix { Mix }
 import ./movers {
-  Mover, accounts_for, all_account_for, are_to_blame, gap, is_fair, is_measured, is_ranked, rank,
+  Mover, accounts_for, all_account_for, are_to_blame, is_fair, has_true_shares, is_ranked, rank,
   responsible, total_shift,
 }
 import ./numbers { Fraction, NonNegative, Positive, is_ratio, ratio }
 import ./pooling {
   Group, category_count, is_common, is_expected, own_p_value, pool, side_by_side, stands_alone,
 }
-import ./significance { Counts, as_p_value, chi_square_test }
+import ./significance { as_p_value, chi_square_test }
 import ./tripping { WatchEntry, are_entries_for, watch_entries }
 import ./turnover {
   Tally, is_most_frequent_first, items_only_in, lists_only_in, only_in, total_count,
@@ -126,7 +127,7 @@ internal fn compare<C: Key + Copy + Owned>(
     has_groups_of(result.movers, reference, recent, thresholds)
   }
 
-  claim every mover in result.movers { is_measured(mover, result.totals) }
+  claim every mover in result.movers { has_true_shares(mover, result.totals) }
   claim if reference.total > 0 and recent.total > 0 {
     is_ratio(
       result.distance,
@@ -179,7 +180,7 @@ internal fn compare<C: Key + Copy + Owned>(
     )
   }
 
-  totals = Counts { reference: reference.total, recent: recent.total }
+  totals = totals_of(reference, recent)
   var report = Report {
     verdict: :too_few_items,
     totals,
@@ -195,8 +196,7 @@ internal fn compare<C: Key + Copy + Owned>(
   if totals.reference == 0 or totals.recent == 0 { return report }
 
   report.movers = movers_between(reference, recent, thresholds)
-  report.distance =
-    ratio(total_shift(report.movers, totals), 2 * i128(totals.reference) * totals.recent)
+  report.distance = ratio(total_shift(report.movers, totals), 2 * scaled_whole(totals))
   report.chance_distance = chance_distance(report.movers, totals)
   spread = spread_p_value(report.movers, totals, thresholds.min_expected)
   report.p_value = least_p_value(spread, report.movers)
@@ -237,7 +237,7 @@ fn movers_between<C: Key + Copy + Owned>(
   claim never panics
   claim has_groups_of(result, reference, recent, thresholds)
 
-  totals = Counts { reference: reference.total, recent: recent.total }
+  totals = totals_of(reference, recent)
   rows = side_by_side(reference, recent)
   parts = pool(rows, totals, thresholds.min_expected, thresholds.max_p_value)
   rank(parts, totals)

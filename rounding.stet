@@ -1,7 +1,7 @@
 // Writes the numbers in a summary, each rounded so that it doesn't mislead.
 
+import ./counts { Counts, Move }
 import ./numbers { Fraction }
-import ./significance { Counts, scaled_change }
 
 // The headline's numbers are rounded away from drift, so that neither seems to meet a threshold
 // that it missed.
@@ -38,7 +38,7 @@ internal fn shares_text(
   usual: Places,
 ) -> Text {
   var from = percent_of_float(before, usual), to = percent_of_float(after, usual)
-  if scaled_change(counts, totals) != 0 {
+  if Move.of(counts, totals).shift() > 0 {
     for places in usual + 1..=max_places {
       if from != to { break }
       from = percent_of_counts(counts.reference, totals.reference, places)

@@ -1,26 +1,17 @@
 // Works out how likely a difference between two samples would be, if both came from the same mix.
 // The reference is treated as a sample too, so a small one isn't trusted more than it deserves.
 
+import ./counts { Counts, Move }
 import ./mix { max_total }
 import ./numbers { Fraction }
 
-// A number of items in each of the two samples.
-pub data Counts { reference: Size, recent: Size }
-
-internal fn Counts.both(self) -> Int { @reference + @recent }
-
-fn total_of(parts: [Counts]) -> Counts {
+fn sum_of(parts: [Counts]) -> Counts {
   proved require parts.sum(part => part.reference) <= max_total
   proved require parts.sum(part => part.recent) <= max_total
 
   claim never panics
 
   Counts { reference: parts.sum(part => part.reference), recent: parts.sum(part => part.recent) }
-}
-
-// The recent share less the reference share, multiplied by both totals so that it's exact.
-internal fn scaled_change(part: Counts, totals: Counts) -> i128 {
-  i128(part.recent) * totals.reference - i128(part.reference) * totals.recent
 }
 
 // Caps a bound on a chance at 1. The prover can't follow exp or ln, so it's only tested that a
@@ -43,7 +34,7 @@ internal fn chi_square_test(parts: [Counts]) -> F64 {
   claim terminates
   tested claim 0.0 <= result <= 1.0
 
-  totals = total_of(parts)
+  totals = sum_of(parts)
   if parts.size < 2 or totals.reference == 0 or totals.recent == 0 { return 1.0 }
 
   statistic = min(
@@ -57,7 +48,7 @@ internal fn chi_square_test(parts: [Counts]) -> F64 {
 // With two samples, the usual (observed - expected)^2 / expected adds up to this. It divides by the
 // part's count in both samples together, which isn't 0 even for a new category.
 fn pearson_term(part: Counts, totals: Counts) -> F64 {
-  F64(scaled_change(part, totals)).powi(2)
+  F64(Move.of(part, totals).rise()).powi(2)
     / (F64(part.both()) * F64(totals.reference) * F64(totals.recent))
 }
 
@@ -104,7 +95,7 @@ internal fn split_chance(part: Counts, totals: Counts) -> F64 {
 // How much better the part's own split explains its counts than the split of the totals does.
 fn log_likelihood_ratio(part: Counts, totals: Counts) -> F64 {
   fraction = F64(part.both()) / F64(totals.both())
-  excess = F64(scaled_change(part, totals)) / F64(totals.both())
+  excess = F64(Move.of(part, totals).rise()) / F64(totals.both())
   recent = surprise(part.recent, fraction * F64(totals.recent), excess)
   reference = surprise(part.reference, fraction * F64(totals.reference), -excess)
 

@@ -1,9 +1,9 @@
 // Measures how far a watch's categories moved together, and decides whether that trips it.
 
+import ./counts { Counts, Move, Shares, gap, totals_of }
 import ./mix { Mix }
-import ./movers { gap }
-import ./numbers { Fraction, Positive, is_ratio, ratio }
-import ./significance { Counts, as_p_value, scaled_change, split_chance }
+import ./numbers { Fraction, Positive, is_ratio }
+import ./significance { as_p_value, split_chance }
 import ./watches { Watch, Watches }
 
 // The first of these that applies.
@@ -60,7 +60,7 @@ fn entry_for<C: Key + Copy + Owned>(
   claim terminates
   claim is_entry_for(result, watch, reference, recent, tests, min_items, max_p_value)
 
-  totals = Counts { reference: reference.total, recent: recent.total }
+  totals = totals_of(reference, recent)
   categories = Set.of(watch.categories).into_list()
   prove every category: C { categories.has(category) == watch.categories.has(category) }
   prove items_in(reference, categories) == items_in(reference, watch.categories)
@@ -73,9 +73,10 @@ fn entry_for<C: Key + Copy + Owned>(
   var entry = WatchEntry<C> { name: watch.name, counts, status: :too_few_items }
   if totals.reference == 0 or totals.recent == 0 { return entry }
 
-  entry.reference_share = ratio(counts.reference, totals.reference)
-  entry.recent_share = ratio(counts.recent, totals.recent)
-  entry.shift = ratio(scaled_change(counts, totals).abs(), i128(totals.reference) * totals.recent)
+  shares = Shares.of(counts, totals)
+  entry.reference_share = shares.reference
+  entry.recent_share = shares.recent
+  entry.shift = shares.shift
 
   // The chance is multiplied by the number of watches (Bonferroni), and by 2 for the two
   // directions.
@@ -91,11 +92,11 @@ fn entry_for<C: Key + Copy + Owned>(
   }
 
   if entry.has_tripped() {
-    is_rise = scaled_change(counts, totals) > 0
+    is_rise = Move.of(counts, totals).rise() > 0
     proof moves_add_up(categories, reference, recent, is_rise)
     proof distinct_counts_add_up(reference, categories)
     proof distinct_counts_add_up(recent, categories)
-    entry.responsible = responsible(categories, reference, recent, is_rise)
+    entry.responsible = responsible_categories(categories, reference, recent, is_rise)
   }
 
   entry
@@ -111,13 +112,12 @@ fn count_in<C: Key + Copy + Owned>(mix: Mix<C>, categories: [C]) -> Size {
   categories.sum(category => mix.count_of(category))
 }
 
-// The shares are multiplied by both totals, so that the direction and the factor are exact.
+// The direction and the factor are judged exactly, and min_shift by the rounded shift.
 fn is_large<C>(watch: Watch<C>, counts: Counts, totals: Counts, shift: Fraction) -> Bool {
   claim never panics
   claim result == is_large_move(watch, counts, totals, shift)
 
-  before = i128(counts.reference) * totals.recent
-  after = i128(counts.recent) * totals.reference
+  Move { before, after } = Move.of(counts, totals)
   is_watched = match watch.direction {
     :rise => after > before
     :fall => after < before
@@ -131,7 +131,7 @@ fn is_large<C>(watch: Watch<C>, counts: Counts, totals: Counts, shift: Fraction)
 
 // Returns the categories that moved the way that their watch did, and at least half as far as the
 // biggest of those, which comes first.
-fn responsible<C: Key + Copy + Owned>(
+fn responsible_categories<C: Key + Copy + Owned>(
   categories: [C],
   reference: Mix<C>,
   recent: Mix<C>,
@@ -143,13 +143,14 @@ fn responsible<C: Key + Copy + Owned>(
   claim never panics
   claim names_responsible(result, categories, reference, recent, is_rise)
 
-  advances = categories.map(category => advance(category, reference, recent, is_rise))
-  biggest = advances.max() else panic("a watch that moved has categories")
+  rises = categories.map(category => move_with_watch(category, reference, recent, is_rise).rise())
+  biggest = rises.max() else panic("a watch that moved has categories")
   prove every category in categories { moved(category, reference, recent, is_rise) <= biggest }
   prove biggest > 0
 
-  large =
-    categories.filter(category => 2 * advance(category, reference, recent, is_rise) >= biggest)
+  large = categories.filter(
+    category => 2 * move_with_watch(category, reference, recent, is_rise).rise() >= biggest
+  )
   prove large.all_distinct(category => category)
   prove every category: C {
     large.has(category)
@@ -170,22 +171,22 @@ fn biggest_first<C: Key + Copy + Owned>(
   claim is_permutation(result, categories)
   claim is_biggest_first(result, reference, recent, is_rise)
 
-  categories.sorted_by(category => -advance(category, reference, recent, is_rise))
+  categories.sorted_by(category => -move_with_watch(category, reference, recent, is_rise).rise())
 }
 
-// How far a category moved the way that its watch did, multiplied by both totals so that it's
-// exact. It's negative if the category went the other way.
-fn advance<C: Key + Copy + Owned>(
+// One category's move. For a watch that fell it's turned round, so that a category always rises if
+// it went the way that its watch did.
+fn move_with_watch<C: Key + Copy + Owned>(
   category: C,
   reference: Mix<C>,
   recent: Mix<C>,
   is_rise: Bool,
-) -> i128 {
-  claim result == moved(category, reference, recent, is_rise)
+) -> Move {
+  claim result.rise() == moved(category, reference, recent, is_rise)
 
   counts = Counts { reference: reference.count_of(category), recent: recent.count_of(category) }
-  change = scaled_change(counts, Counts { reference: reference.total, recent: recent.total })
-  if is_rise { change } else { -change }
+  move = Move.of(counts, totals_of(reference, recent))
+  if is_rise { move } else { Move { before: move.after, after: move.before } }
 }
 
 internal spec fn are_entries_for<C: Key + Copy + Owned>(
@@ -224,7 +225,7 @@ spec fn is_entry_for<C: Key + Copy + Owned>(
   entry.name == watch.name
     and entry.counts.reference == items_in(reference, watch.categories)
     and entry.counts.recent == items_in(recent, watch.categories)
-    and is_measured(entry, totals, tests)
+    and has_true_numbers(entry, totals, tests)
     and match entry.status {
       :too_few_items => not has_enough
       :not_large => has_enough and not is_move_large
@@ -240,7 +241,7 @@ spec fn is_entry_for<C: Key + Copy + Owned>(
 }
 
 // Whether an entry's shares, shift and p-value are those of its counts.
-spec fn is_measured<C>(entry: WatchEntry<C>, totals: Counts, tests: Size) -> Bool {
+spec fn has_true_numbers<C>(entry: WatchEntry<C>, totals: Counts, tests: Size) -> Bool {
   counts = entry.counts
   if totals.reference == 0 or totals.recent == 0 {
     return entry.reference_share == 0.0
