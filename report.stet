@@ -2,13 +2,12 @@
 
 part summary
 
+import ./blame { accounts_for, all_account_for, are_to_blame, is_fair, responsible }
 import ./chance { chance_distance, is_significantly_large, significant_movers_reach }
-import ./counts { Counts, gap, scaled_whole, totals_of }
+import ./counts { Counts, gap, totals_of }
+import ./distance { distance_of }
 import ./mix { Mix }
-import ./movers {
-  Mover, accounts_for, all_account_for, are_to_blame, is_fair, has_true_shares, is_ranked, rank,
-  responsible, total_shift,
-}
+import ./movers { Mover, has_true_shares, is_ranked, rank }
 import ./numbers { Fraction, NonNegative, Positive, is_ratio, ratio }
 import ./pooling {
   Group, category_count, is_common, is_expected, own_p_value, pool, side_by_side, stands_alone,
@@ -196,7 +195,7 @@ internal fn compare<C: Key + Copy + Owned>(
   if totals.reference == 0 or totals.recent == 0 { return report }
 
   report.movers = movers_between(reference, recent, thresholds)
-  report.distance = ratio(total_shift(report.movers, totals), 2 * scaled_whole(totals))
+  report.distance = distance_of(report.movers, totals)
   report.chance_distance = chance_distance(report.movers, totals)
   spread = spread_p_value(report.movers, totals, thresholds.min_expected)
   report.p_value = least_p_value(spread, report.movers)

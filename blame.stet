@@ -1,0 +1,157 @@
+// Picks the movers that are responsible for a drift. blame_spec.stet says the same rule for the
+// claims, and proofs/blame.stet has the lemmas.
+
+part blame_spec, proofs/blame
+
+import ./counts { Counts, Move, gap, scaled_whole }
+import ./movers { Mover, is_ranked }
+import ./numbers { Fraction, NonNegative, is_ratio, ratio, ratio_grows, ratio_meets }
+
+// Returns the movers to name for a drift, in the order that they're given. `excess` is the distance
+// less what chance would give.
+//
+// The most striking movers are taken until their shifts add up to half of that. Any that's half as
+// striking as the last of them is named too, so that the list doesn't stop in the middle of many
+// that changed alike. So is any that would be a drift by itself.
+internal fn responsible<C: Copy>(
+  movers: [Mover<C>],
+  totals: Counts,
+  excess: F64,
+  min_distance: Fraction,
+  max_p_value: Fraction,
+) -> List<Mover<C>> {
+  proved require totals.reference > 0 and totals.recent > 0
+  proved require movers.sum(mover => mover.counts.reference) == totals.reference
+  proved require movers.sum(mover => mover.counts.recent) == totals.recent
+  proved require accounts_for(movers, totals, excess)
+
+  claim never panics
+  claim result.is_empty() == movers.is_empty()
+  claim accounts_for(result, totals, excess)
+  claim every named in result {
+    any mover in movers { identical(named, mover) }
+  }
+
+  claim if is_ranked(movers) { is_ranked(result) }
+  claim are_to_blame(result, movers, totals, excess, min_distance, max_p_value)
+  claim is_fair(result, movers, totals, min_distance, max_p_value)
+
+  prove are_within(movers, totals)
+  bar = last_needed(movers, totals, excess)
+  prove shift_from(movers, totals, 1) == movers.sum(mover => gap(mover.counts, totals))
+  prove bar > 0 or every mover in movers { gap(mover.counts, totals) == 0 }
+  named = pick(movers, totals, bar, min_distance, max_p_value)
+
+  // Those who are named include all that were needed.
+  spec moved = named.sum(mover => gap(mover.counts, totals))
+  proof gaps_fit(movers, totals)
+  proof more_accounts_too(shift_from(movers, totals, bar), moved, totals, excess)
+  named
+}
+
+// How striking the last mover is, of the most striking ones that it takes to make half of `excess`.
+// It takes one even if there's no excess.
+fn last_needed<C>(movers: [Mover<C>], totals: Counts, excess: F64) -> i128 {
+  proved require totals.reference > 0 and totals.recent > 0
+  proved require movers.sum(mover => mover.counts.reference) == totals.reference
+  proved require movers.sum(mover => mover.counts.recent) == totals.recent
+  proved require accounts_for(movers, totals, excess)
+
+  claim never panics
+  claim is_last_needed(result, movers, totals, excess)
+
+  prove are_within(movers, totals)
+  var steps = movers.map(mover => Step {
+    strikingness: strikingness(mover.counts, totals),
+    shift: Move.of(mover.counts, totals).shift(),
+  })
+
+  proof gaps_fit(movers, totals)
+  prove every step in steps { step.shift >= 0 and step.strikingness >= 0 }
+  prove steps.sum(step => step.shift) == movers.sum(mover => gap(mover.counts, totals))
+  spec unsorted = steps
+  steps.sort_by(step => -step.strikingness)
+  prove every step in steps { step.shift >= 0 }
+  prove steps.sum(step => step.shift) == movers.sum(mover => gap(mover.counts, totals))
+  prove steps.sum(step => step.shift) <= 2 * totals.reference * totals.recent
+
+  whole = scaled_whole(totals)
+  var moved: i128 = 0
+  for at, step in steps {
+    invariant moved == steps[..at].sum(each => each.shift)
+    invariant at == 0 or not is_half_of(moved, totals, excess)
+
+    spec before = moved
+    prove 0 <= moved and moved + step.shift <= steps.sum(each => each.shift)
+    moved += step.shift
+    if ratio(moved, 2 * whole) >= excess / 4.0 {
+      proof sums_around(steps, at)
+      proof same_sums(movers, totals, unsorted, steps, step.strikingness)
+      proof same_sums(movers, totals, unsorted, steps, step.strikingness + 1)
+      proof more_accounts_too(moved, shift_from(movers, totals, step.strikingness), totals, excess)
+      proof more_accounts_too(
+        shift_from(movers, totals, step.strikingness + 1),
+        before,
+        totals,
+        excess,
+      )
+      return step.strikingness
+    }
+  }
+
+  panic("all the movers together account for the distance")
+}
+
+// What taking one more mover would do.
+data Step { strikingness: i128, shift: i128 }
+
+// Returns the movers that are at least half as striking as `bar`, or would be a drift by
+// themselves.
+fn pick<C: Copy>(
+  movers: [Mover<C>],
+  totals: Counts,
+  bar: i128,
+  min_distance: Fraction,
+  max_p_value: Fraction,
+) -> List<Mover<C>> {
+  proved require are_within(movers, totals)
+
+  claim never panics
+  claim identical(result, to_blame(movers, totals, bar, min_distance, max_p_value))
+
+  // The proof needs a long search without this step.
+  prove every mover in movers {
+    Move.of(mover.counts, totals).shift() == gap(mover.counts, totals)
+  }
+
+  movers.filter(mover => {
+    // A min_distance of 0 mustn't name a group that didn't move.
+    is_large = mover.shift >= min_distance and Move.of(mover.counts, totals).shift() > 0
+    2 * strikingness(mover.counts, totals) >= bar or (is_large and mover.p_value <= max_p_value)
+  })
+}
+
+// A group's squared shift over 2 * s * (1 - s), where s is the mean of its two shares, multiplied
+// by both totals. Chance moves a share in proportion to the square root of that, so this doesn't
+// favor a big group as the shift does. It's rounded up, so it's 0 only for a group that didn't
+// move.
+fn strikingness(counts: Counts, totals: Counts) -> i128 {
+  require counts.reference <= totals.reference and counts.recent <= totals.recent
+
+  claim never panics
+  claim 0 <= result <= 2 * gap(counts, totals)
+  claim (result == 0) == (gap(counts, totals) == 0)
+
+  move = Move.of(counts, totals)
+  shift = move.shift()
+  if shift == 0 { return 0 }
+
+  // These are 2 * s and 2 * (1 - s), and 1 / s + 1 / (1 - s) is 1 / (s * (1 - s)).
+  shares = i128(move.before) + move.after
+  rest = 2 * scaled_whole(totals) - shares
+  square_over(shift, shares) + square_over(shift, rest)
+}
+
+fn square_over(shift: i128, shares: i128) -> i128 {
+  shift.mul_div(shift, shares, :ceiling) else panic("a shift is at most the sum of its shares")
+}
