@@ -1,5 +1,11 @@
-// Picks the movers that are responsible for a drift. blame_spec.stet says the same rule for the
-// claims, and proofs/blame.stet has the lemmas.
+// Picks the movers that are responsible for a drift.
+//
+// The *excess* is the distance less what chance would give. The most striking movers are taken
+// until their shifts add up to half of it, and the *bar* is how striking the last of those is. Any
+// mover that reaches half of the bar is named, so that the list doesn't stop in the middle of many
+// that changed alike. So is any that would be a drift by itself.
+//
+// blame_spec.stet says this again for the claims, and proofs/blame.stet has the lemmas.
 
 part blame_spec, proofs/blame
 
@@ -7,13 +13,8 @@ import ./counts { Counts, Move, gap, scaled_whole }
 import ./movers { Mover, is_ranked }
 import ./numbers { Fraction, NonNegative, is_ratio, ratio, ratio_grows, ratio_meets }
 
-// Returns the movers to name for a drift, in the order that they're given. `excess` is the distance
-// less what chance would give.
-//
-// The most striking movers are taken until their shifts add up to half of that. Any that's half as
-// striking as the last of them is named too, so that the list doesn't stop in the middle of many
-// that changed alike. So is any that would be a drift by itself.
-internal fn responsible<C: Copy>(
+// Returns the movers to name for a drift, in the order that they're given.
+internal fn responsible_movers<C: Copy>(
   movers: [Mover<C>],
   totals: Counts,
   excess: F64,
@@ -33,32 +34,32 @@ internal fn responsible<C: Copy>(
   }
 
   claim if is_ranked(movers) { is_ranked(result) }
-  claim are_to_blame(result, movers, totals, excess, min_distance, max_p_value)
-  claim is_fair(result, movers, totals, min_distance, max_p_value)
+  claim follows_blame_rule(result, movers, totals, excess, min_distance, max_p_value)
+  claim includes_every_lone_drift(result, movers, totals, min_distance, max_p_value)
+  claim excludes_the_unmoved(result, movers, totals)
 
   prove are_within(movers, totals)
-  bar = last_needed(movers, totals, excess)
+  bar = find_bar(movers, totals, excess)
   prove shift_from(movers, totals, 1) == movers.sum(mover => gap(mover.counts, totals))
   prove bar > 0 or every mover in movers { gap(mover.counts, totals) == 0 }
-  named = pick(movers, totals, bar, min_distance, max_p_value)
+  named = filter_by_bar(movers, totals, bar, min_distance, max_p_value)
 
   // Those who are named include all that were needed.
   spec moved = named.sum(mover => gap(mover.counts, totals))
   proof gaps_fit(movers, totals)
-  proof more_accounts_too(shift_from(movers, totals, bar), moved, totals, excess)
+  proof more_is_half_too(shift_from(movers, totals, bar), moved, totals, excess)
   named
 }
 
-// How striking the last mover is, of the most striking ones that it takes to make half of `excess`.
-// It takes one even if there's no excess.
-fn last_needed<C>(movers: [Mover<C>], totals: Counts, excess: F64) -> i128 {
+// Returns the bar. It takes one mover even if there's no excess.
+fn find_bar<C>(movers: [Mover<C>], totals: Counts, excess: F64) -> i128 {
   proved require totals.reference > 0 and totals.recent > 0
   proved require movers.sum(mover => mover.counts.reference) == totals.reference
   proved require movers.sum(mover => mover.counts.recent) == totals.recent
   proved require accounts_for(movers, totals, excess)
 
   claim never panics
-  claim is_last_needed(result, movers, totals, excess)
+  claim is_the_bar(result, movers, totals, excess)
 
   prove are_within(movers, totals)
   var steps = movers.map(mover => Step {
@@ -75,21 +76,20 @@ fn last_needed<C>(movers: [Mover<C>], totals: Counts, excess: F64) -> i128 {
   prove steps.sum(step => step.shift) == movers.sum(mover => gap(mover.counts, totals))
   prove steps.sum(step => step.shift) <= 2 * totals.reference * totals.recent
 
-  whole = scaled_whole(totals)
   var moved: i128 = 0
   for at, step in steps {
     invariant moved == steps[..at].sum(each => each.shift)
-    invariant at == 0 or not is_half_of(moved, totals, excess)
+    invariant at == 0 or not is_half_of_excess(moved, totals, excess)
 
     spec before = moved
     prove 0 <= moved and moved + step.shift <= steps.sum(each => each.shift)
     moved += step.shift
-    if ratio(moved, 2 * whole) >= excess / 4.0 {
+    if reaches_half(moved, totals, excess) {
       proof sums_around(steps, at)
       proof same_sums(movers, totals, unsorted, steps, step.strikingness)
       proof same_sums(movers, totals, unsorted, steps, step.strikingness + 1)
-      proof more_accounts_too(moved, shift_from(movers, totals, step.strikingness), totals, excess)
-      proof more_accounts_too(
+      proof more_is_half_too(moved, shift_from(movers, totals, step.strikingness), totals, excess)
+      proof more_is_half_too(
         shift_from(movers, totals, step.strikingness + 1),
         before,
         totals,
@@ -102,12 +102,19 @@ fn last_needed<C>(movers: [Mover<C>], totals: Counts, excess: F64) -> i128 {
   panic("all the movers together account for the distance")
 }
 
+// Whether scaled shifts that add up to `moved` make half of the excess. Shifts can add up to 2 and
+// a ratio is at most 1, so both sides are halved again: half of the shifts against a quarter of the
+// excess.
+fn reaches_half(moved: i128, totals: Counts, excess: F64) -> Bool {
+  ratio(moved, 2 * scaled_whole(totals)) >= excess / 4.0
+}
+
 // What taking one more mover would do.
 data Step { strikingness: i128, shift: i128 }
 
 // Returns the movers that are at least half as striking as `bar`, or would be a drift by
 // themselves.
-fn pick<C: Copy>(
+fn filter_by_bar<C: Copy>(
   movers: [Mover<C>],
   totals: Counts,
   bar: i128,
@@ -117,7 +124,7 @@ fn pick<C: Copy>(
   proved require are_within(movers, totals)
 
   claim never panics
-  claim identical(result, to_blame(movers, totals, bar, min_distance, max_p_value))
+  claim identical(result, all_named_at(movers, totals, bar, min_distance, max_p_value))
 
   // The proof needs a long search without this step.
   prove every mover in movers {

@@ -1,43 +1,13 @@
-// Says who is responsible for a drift. Only claims use this.
+// Says who is responsible for a drift. Only claims use this, and it's kept apart from the code in
+// blame.stet that it checks.
+//
+// follows_blame_rule is the exact rule. The three after it don't depend on that rule: they say what
+// the list owes its reader, whatever the rule is.
 
 part of blame
 
-// Whether these movers' shifts add up to half of `distance`.
-internal spec fn accounts_for<C>(movers: [Mover<C>], totals: Counts, distance: F64) -> Bool {
-  is_half_of(movers.sum(mover => gap(mover.counts, totals)), totals, distance)
-}
-
-// Whether a scaled shift is at least half of `distance`. Both sides are halved again, since shifts
-// can add up to 2 and a ratio is at most 1.
-spec fn is_half_of(moved: Int, totals: Counts, distance: F64) -> Bool {
-  ratio_meets(moved, 2 * totals.reference * totals.recent, distance / 4.0)
-}
-
-// Whether every significant mover that shifted by min_distance is named, and no group that stayed
-// as it was. Drift implies that some group moved, but a proof of that would have to follow the
-// p-values.
-internal spec fn is_fair<C>(
-  named: [Mover<C>],
-  movers: [Mover<C>],
-  totals: Counts,
-  min_distance: F64,
-  max_p_value: F64,
-) -> Bool {
-  opaque
-  has_large = every mover in movers {
-    if is_drift_alone(mover, totals, min_distance, max_p_value) {
-      any each in named { identical(each, mover) }
-    }
-  }
-
-  has_large
-    and if any mover in movers { gap(mover.counts, totals) > 0 } {
-      every each in named { gap(each.counts, totals) > 0 }
-    }
-}
-
 // Whether `named` are the movers that README.md says are responsible for a drift.
-internal spec fn are_to_blame<C: Copy>(
+internal spec fn follows_blame_rule<C: Copy>(
   named: [Mover<C>],
   movers: [Mover<C>],
   totals: Counts,
@@ -47,12 +17,64 @@ internal spec fn are_to_blame<C: Copy>(
 ) -> Bool {
   opaque
   are_within(movers, totals) and any bar: i128 {
-    is_last_needed(bar, movers, totals, excess)
-      and identical(named, to_blame(movers, totals, bar, min_distance, max_p_value))
+    is_the_bar(bar, movers, totals, excess)
+      and identical(named, all_named_at(movers, totals, bar, min_distance, max_p_value))
   }
 }
 
-spec fn to_blame<C: Copy>(
+// Whether these movers' shifts add up to half of the excess.
+internal spec fn accounts_for<C>(movers: [Mover<C>], totals: Counts, excess: F64) -> Bool {
+  is_half_of_excess(movers.sum(mover => gap(mover.counts, totals)), totals, excess)
+}
+
+// Whether every significant mover that shifted by min_distance is named.
+internal spec fn includes_every_lone_drift<C>(
+  named: [Mover<C>],
+  movers: [Mover<C>],
+  totals: Counts,
+  min_distance: F64,
+  max_p_value: F64,
+) -> Bool {
+  opaque
+  every mover in movers {
+    if is_lone_drift(mover, totals, min_distance, max_p_value) {
+      any each in named { identical(each, mover) }
+    }
+  }
+}
+
+// Whether no group that stayed as it was is named, if any moved. Drift implies that some group
+// moved, but a proof of that would have to follow the p-values.
+internal spec fn excludes_the_unmoved<C>(
+  named: [Mover<C>],
+  movers: [Mover<C>],
+  totals: Counts,
+) -> Bool {
+  opaque
+  if any mover in movers { gap(mover.counts, totals) > 0 } {
+    every each in named { gap(each.counts, totals) > 0 }
+  } else {
+    true
+  }
+}
+
+// Whether it takes the movers that are as striking as `bar` to make half of `excess`, and no
+// others.
+spec fn is_the_bar<C>(bar: Int, movers: [Mover<C>], totals: Counts, excess: F64) -> Bool {
+  beyond = shift_from(movers, totals, bar + 1)
+  (any mover in movers { strikingness(mover.counts, totals) == bar })
+    and is_half_of_excess(shift_from(movers, totals, bar), totals, excess)
+    and (beyond == 0 or not is_half_of_excess(beyond, totals, excess))
+}
+
+// Whether a scaled shift is at least half of the excess. Both sides are halved again, since shifts
+// can add up to 2 and a ratio is at most 1.
+spec fn is_half_of_excess(moved: Int, totals: Counts, excess: F64) -> Bool {
+  ratio_meets(moved, 2 * totals.reference * totals.recent, excess / 4.0)
+}
+
+// The movers that the rule names, once the bar is known.
+spec fn all_named_at<C: Copy>(
   movers: [Mover<C>],
   totals: Counts,
   bar: Int,
@@ -62,12 +84,12 @@ spec fn to_blame<C: Copy>(
   opaque
 
   claim every named in result {
-    meets_rule(named, totals, bar, min_distance, max_p_value)
+    is_named_at(named, totals, bar, min_distance, max_p_value)
       and any mover in movers { identical(named, mover) }
   }
 
   claim every mover in movers {
-    if meets_rule(mover, totals, bar, min_distance, max_p_value) {
+    if is_named_at(mover, totals, bar, min_distance, max_p_value) {
       any named in result { identical(named, mover) }
     }
   }
@@ -81,13 +103,14 @@ spec fn to_blame<C: Copy>(
 
   proof filter_keeps_rank(
     movers,
-    mover => meets_rule(mover, totals, bar, min_distance, max_p_value),
+    mover => is_named_at(mover, totals, bar, min_distance, max_p_value),
   )
 
-  movers.filter(mover => meets_rule(mover, totals, bar, min_distance, max_p_value))
+  movers.filter(mover => is_named_at(mover, totals, bar, min_distance, max_p_value))
 }
 
-spec fn meets_rule<C>(
+// Whether the rule names this mover, once the bar is known.
+spec fn is_named_at<C>(
   mover: Mover<C>,
   totals: Counts,
   bar: Int,
@@ -96,25 +119,17 @@ spec fn meets_rule<C>(
 ) -> Bool {
   is_within(mover.counts, totals)
     and (2 * strikingness(mover.counts, totals) >= bar
-      or is_drift_alone(mover, totals, min_distance, max_p_value))
+      or is_lone_drift(mover, totals, min_distance, max_p_value))
 }
 
-spec fn is_drift_alone<C>(
+// Whether this mover would be a drift by itself.
+spec fn is_lone_drift<C>(
   mover: Mover<C>,
   totals: Counts,
   min_distance: F64,
   max_p_value: F64,
 ) -> Bool {
   mover.p_value <= max_p_value and mover.shift >= min_distance and gap(mover.counts, totals) > 0
-}
-
-// Whether it takes the movers that are as striking as `bar` to make half of `excess`, and no
-// others.
-spec fn is_last_needed<C>(bar: Int, movers: [Mover<C>], totals: Counts, excess: F64) -> Bool {
-  beyond = shift_from(movers, totals, bar + 1)
-  (any mover in movers { strikingness(mover.counts, totals) == bar })
-    and is_half_of(shift_from(movers, totals, bar), totals, excess)
-    and (beyond == 0 or not is_half_of(beyond, totals, excess))
 }
 
 // The scaled shifts of the movers that are at least as striking as `bar`, added up.

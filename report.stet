@@ -2,7 +2,10 @@
 
 part summary
 
-import ./blame { accounts_for, all_account_for, are_to_blame, is_fair, responsible }
+import ./blame {
+  accounts_for, all_account_for, follows_blame_rule, excludes_the_unmoved,
+  includes_every_lone_drift, responsible_movers,
+}
 import ./chance { chance_distance, is_significantly_large, significant_movers_reach }
 import ./counts { Counts, gap, totals_of }
 import ./distance { distance_of }
@@ -150,7 +153,7 @@ internal fn compare<C: Key + Copy + Owned>(
   }
 
   claim if result.has_drifted() {
-    are_to_blame(
+    follows_blame_rule(
       result.responsible,
       result.movers,
       result.totals,
@@ -173,10 +176,10 @@ internal fn compare<C: Key + Copy + Owned>(
 
   // It doesn't let off a mover that would be a drift by itself, or blame one that didn't move.
   claim if result.has_drifted() {
-    is_fair(
+    includes_every_lone_drift(
       result.responsible, result.movers, result.totals, thresholds.min_distance,
       thresholds.max_p_value,
-    )
+    ) and excludes_the_unmoved(result.responsible, result.movers, result.totals)
   }
 
   totals = totals_of(reference, recent)
@@ -205,8 +208,9 @@ internal fn compare<C: Key + Copy + Owned>(
   if report.has_drifted() {
     excess = report.distance - report.chance_distance
     proof all_account_for(report.movers, totals, report.distance, report.chance_distance)
-    report.responsible =
-      responsible(report.movers, totals, excess, thresholds.min_distance, thresholds.max_p_value)
+    report.responsible = responsible_movers(
+      report.movers, totals, excess, thresholds.min_distance, thresholds.max_p_value,
+    )
   }
 
   report

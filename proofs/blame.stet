@@ -25,6 +25,7 @@ proof fn same_sums<C>(
   permutation_sum(unsorted, steps, step => if step.strikingness >= bar { step.shift } else { 0 })
 }
 
+// All the movers together make twice the distance, so there's always a bar.
 internal proof fn all_account_for<C>(
   movers: [Mover<C>],
   totals: Counts,
@@ -43,12 +44,12 @@ internal proof fn all_account_for<C>(
   prove (distance - chance) / 4.0 <= distance
 }
 
-proof fn more_accounts_too(less: Int, more: Int, totals: Counts, distance: F64) {
+proof fn more_is_half_too(less: Int, more: Int, totals: Counts, excess: F64) {
   require 0 <= less <= more <= 2 * totals.reference * totals.recent
 
-  claim if is_half_of(less, totals, distance) { is_half_of(more, totals, distance) }
+  claim if is_half_of_excess(less, totals, excess) { is_half_of_excess(more, totals, excess) }
 
-  ratio_grows(less, more, 2 * totals.reference * totals.recent, distance / 4.0)
+  ratio_grows(less, more, 2 * totals.reference * totals.recent, excess / 4.0)
 }
 
 proof fn gaps_fit<C>(movers: [Mover<C>], totals: Counts) {
