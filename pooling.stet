@@ -3,7 +3,7 @@
 import ./counts { Counts }
 import ./mix { Mix }
 import ./numbers { Fraction, Positive }
-import ./significance { as_p_value, split_chance }
+import ./p_values { own_p_value }
 
 // What's tested as a unit: one category, or all those that are too rare.
 pub type Group<C> = category(C) | pooled
@@ -92,20 +92,6 @@ internal fn is_common(counts: Counts, totals: Counts, min_expected: Positive) ->
   i128(counts.both()) * min(totals.reference, totals.recent) >= i128(min_expected) * totals.both()
 }
 
-// The p-value of one group's change. Its chance is multiplied by the number of tests (Bonferroni),
-// by 2 for the two directions, and by 2 since the chi-square test gets half of the false alarms.
-internal fn own_p_value(counts: Counts, totals: Counts, tests: Int) -> Fraction {
-  require totals.reference > 0 and totals.recent > 0
-  require counts.reference <= totals.reference and counts.recent <= totals.recent
-
-  claim never panics
-  claim terminates
-  spec bound = split_chance(counts, totals) * F64(tests) * 4.0
-  claim result == if 0.0 <= bound < 1.0 { bound } else { 1.0 }
-
-  as_p_value(split_chance(counts, totals) * F64(tests) * 4.0)
-}
-
 // Returns a part for each category that can be tested, and then one for the pool, if it has any.
 //
 // A category that isn't common can still be tested if its own change is significant. Beside a large
@@ -142,7 +128,7 @@ internal fn pool<C: Key + Copy + Owned>(
           }
   }
 
-  tests = rows.size + 1
+  tests = rows.size + 1  // The pool is tested too.
   var parts = List<Part<C>>(), pooled = Counts { reference: 0, recent: 0 }
   for category, counts in rows {
     invariant parts.sum(part => part.counts.reference)

@@ -12,10 +12,9 @@ import ./distance { distance_of }
 import ./mix { Mix }
 import ./movers { Mover, has_true_shares, is_ranked, rank }
 import ./numbers { Fraction, NonNegative, Positive, is_ratio, ratio }
-import ./pooling {
-  Group, category_count, is_common, is_expected, own_p_value, pool, side_by_side, stands_alone,
-}
-import ./significance { as_p_value, chi_square_test }
+import ./p_values { chi_square_p_value, own_p_value }
+import ./pooling { Group, category_count, is_common, is_expected, pool, side_by_side, stands_alone }
+import ./significance { chi_square_test }
 import ./tripping { WatchEntry, are_entries_for, watch_entries }
 import ./turnover {
   Tally, is_most_frequent_first, items_only_in, lists_only_in, only_in, total_count,
@@ -367,7 +366,7 @@ const min_expected_for_chi_square = 5
 
 // The chi-square test sees a change that's spread thinly over many categories, which their own
 // tests would miss. It's only given the common ones, since it overrates a single item where none
-// was expected. Its p-value is doubled, since the groups' own tests get half of the false alarms.
+// was expected.
 fn spread_p_value<C>(movers: [Mover<C>], totals: Counts, min_expected: Positive) -> Fraction {
   proved require totals.reference > 0 and totals.recent > 0
   proved require movers.sum(mover => mover.counts.reference) == totals.reference
@@ -386,5 +385,5 @@ fn spread_p_value<C>(movers: [Mover<C>], totals: Counts, min_expected: Positive)
   common = rows.filter(counts => is_common(counts, totals, needed))
   prove common.sum(counts => counts.reference) <= rows.sum(counts => counts.reference)
   prove common.sum(counts => counts.recent) <= rows.sum(counts => counts.recent)
-  as_p_value(2.0 * chi_square_test(common))
+  chi_square_p_value(common)
 }

@@ -3,7 +3,6 @@
 
 import ./counts { Counts, Move }
 import ./mix { max_total }
-import ./numbers { Fraction }
 
 fn sum_of(parts: [Counts]) -> Counts {
   proved require parts.sum(part => part.reference) <= max_total
@@ -12,13 +11,6 @@ fn sum_of(parts: [Counts]) -> Counts {
   claim never panics
 
   Counts { reference: parts.sum(part => part.reference), recent: parts.sum(part => part.recent) }
-}
-
-// Caps a bound on a chance at 1. The prover can't follow exp or ln, so it's only tested that a
-// bound is never undefined. If one ever were, it counts as no evidence, and doesn't stop the
-// caller.
-internal fn as_p_value(bound: F64) -> Fraction {
-  if 0.0 <= bound < 1.0 { bound } else { 1.0 }
 }
 
 // The p-value of a chi-square test that two samples are split among the parts in the same way. It's

@@ -3,7 +3,8 @@
 import ./counts { Counts, Move, Shares, gap, totals_of }
 import ./mix { Mix }
 import ./numbers { Fraction, Positive, is_ratio }
-import ./significance { as_p_value, split_chance }
+import ./p_values { watch_p_value }
+import ./significance { split_chance }
 import ./watches { Watch, Watches }
 
 // The first of these that applies.
@@ -77,10 +78,7 @@ fn entry_for<C: Key + Copy + Owned>(
   entry.reference_share = shares.reference
   entry.recent_share = shares.recent
   entry.shift = shares.shift
-
-  // The chance is multiplied by the number of watches (Bonferroni), and by 2 for the two
-  // directions.
-  entry.p_value = as_p_value(split_chance(counts, totals) * F64(tests) * 2.0)
+  entry.p_value = watch_p_value(counts, totals, tests)
 
   if min(totals.reference, totals.recent) < min_items { return entry }
   entry.status = if not is_large(watch, counts, totals, entry.shift) {
