@@ -39,9 +39,32 @@ fn chance_shift(counts: Counts, totals: Counts) -> F64 {
   (2.0 / pi * share * rest * scale).sqrt()
 }
 
-// Whether the movers that are significant by themselves rose by min_distance together, or fell by
-// it.
-internal fn is_significantly_large<C>(
+// Whether a distance passes either of the two checks against chance, one of which drift needs.
+internal fn passes_chance_check<C>(
+  movers: [Mover<C>],
+  totals: Counts,
+  distance: Fraction,
+  chance: NonNegative,
+  min_distance: Fraction,
+  max_p_value: Fraction,
+) -> Bool {
+  proved require totals.reference > 0 and totals.recent > 0
+  proved require movers.sum(mover => mover.counts.reference) == totals.reference
+  proved require movers.sum(mover => mover.counts.recent) == totals.recent
+
+  outweighs_chance(distance, chance, min_distance)
+    or is_significantly_large(movers, totals, min_distance, max_p_value)
+}
+
+// The first check is whether distance² ≥ min_distance² + chance². Adding the squares would round a
+// tiny chance away, so this subtracts.
+fn outweighs_chance(distance: Fraction, chance: NonNegative, min_distance: Fraction) -> Bool {
+  distance * distance - min_distance * min_distance >= chance * chance
+}
+
+// The second is whether the movers that are significant by themselves rose by min_distance
+// together, or fell by it.
+fn is_significantly_large<C>(
   movers: [Mover<C>],
   totals: Counts,
   min_distance: Fraction,

@@ -6,7 +6,7 @@ import ./blame {
   accounts_for, all_account_for, follows_blame_rule, excludes_the_unmoved,
   includes_every_lone_drift, responsible_movers,
 }
-import ./chance { chance_distance, is_significantly_large, significant_movers_reach }
+import ./chance { chance_distance, passes_chance_check, significant_movers_reach }
 import ./counts { Counts, gap, totals_of }
 import ./distance { distance_of }
 import ./mix { Mix }
@@ -341,12 +341,13 @@ fn judge<C>(report: Report<C>, thresholds: Thresholds) -> Verdict {
 
   is_large = report.distance >= min_distance
   is_significant = report.p_value <= max_p_value
-
-  // Adding the squares instead would round a tiny chance_distance away.
-  outweighs_chance = square(report.distance) - square(min_distance)
-      >= square(report.chance_distance)
-    or is_significantly_large(report.movers, report.totals, min_distance, max_p_value)
-  if is_large and is_significant and outweighs_chance { return :drift }
+  is_drift = is_large
+    and is_significant
+    and passes_chance_check(
+      report.movers, report.totals, report.distance, report.chance_distance, min_distance,
+      max_p_value,
+    )
+  if is_drift { return :drift }
   if report.watches.any(entry => entry.has_tripped()) { return :watch_tripped }
   if report.movers.all(mover => mover.group is :pooled) { return :too_sparse }
   if not report.newcomers.is_empty() and report.new_share >= min_distance { return :too_many_new }
@@ -358,8 +359,6 @@ fn judge<C>(report: Report<C>, thresholds: Thresholds) -> Verdict {
 fn is_majority_pool<C>(mover: Mover<C>, totals: Counts) -> Bool {
   mover.group is :pooled and 2 * mover.counts.recent > totals.recent
 }
-
-fn square(x: F64) -> F64 { x * x }
 
 // With fewer items than this expected in a group, the chi-square test's p-values are too small.
 const min_expected_for_chi_square = 5
