@@ -1,6 +1,6 @@
 // Compares two mixes, and decides whether the difference is drift.
 
-part summary
+part report_spec, summary
 
 import ./blame {
   accounts_for, all_account_for, follows_blame_rule, excludes_the_unmoved,
@@ -85,101 +85,66 @@ internal fn compare<C: Key + Copy + Owned>(
 ) -> Report<C> {
   claim never panics
   claim terminates
+
+  // What's counted. These hold even if a mix is empty.
   claim result.totals.reference == reference.total and result.totals.recent == recent.total
+  claim lists_only_in(result.newcomers, recent, reference)
+  claim lists_only_in(result.disappearances, reference, recent)
+  claim is_most_frequent_first(result.newcomers) and is_most_frequent_first(result.disappearances)
+  claim are_entries_for(
+    result.watches, watches, reference, recent, thresholds.min_items, thresholds.max_p_value,
+  )
+
+  // What's measured.
+  claim is_ranked(result.movers)
+  claim every mover in result.movers { has_true_shares(mover, result.totals) }
+  claim if reference.total == 0 or recent.total == 0 {
+    is_unmeasured(result)
+  } else {
+    result.movers.sum(mover => mover.counts.reference) == reference.total
+      and result.movers.sum(mover => mover.counts.recent) == recent.total
+      and has_groups_of(result.movers, reference, recent, thresholds)
+      and has_true_distance(result)
+      and identical(result.chance_distance, chance_distance(result.movers, result.totals))
+      and is_least_p_value(
+        result.p_value,
+        spread_p_value(result.movers, result.totals, thresholds.min_expected),
+        result.movers,
+      )
+      and is_ratio(result.new_share, items_only_in(recent, reference), recent.total)
+  }
+
+  // The verdict. Nothing can hide a tripped watch, and nothing but drift or a watch alarms.
+  claim has_true_verdict(result, thresholds)
   claim result.has_drifted()
     == (reference.total >= thresholds.min_items
       and recent.total >= thresholds.min_items
       and result.distance >= thresholds.min_distance
       and result.p_value <= thresholds.max_p_value
       and is_beyond_chance(result, thresholds))
+  claim result.has_alarm()
+    == (result.has_drifted() or any entry in result.watches { entry.status is :tripped })
 
-  // Whatever was pooled, there's no all-clear for a stream that's largely new.
+  // Whatever was pooled, there's no all-clear for a stream that's largely new, or for one in which
+  // less than half of the recent items were tested in their own category.
   claim if result.verdict is :not_large | :not_significant and result.newcomers.size > 0 {
     ratio(i128(items_only_in(recent, reference)), recent.total) < thresholds.min_distance
   }
 
-  // Nor is there one unless at least half of the recent items were tested in their own category.
   claim if result.verdict is :not_large | :not_significant {
     every mover in result.movers {
       mover.group is not :pooled or 2 * mover.counts.recent <= recent.total
     }
   }
 
-  claim are_entries_for(
-    result.watches, watches, reference, recent, thresholds.min_items, thresholds.max_p_value,
-  )
-
-  // Nothing else in the report can hide a tripped watch, and nothing but drift or a watch alarms.
-  claim result.has_alarm()
-    == (result.has_drifted() or any entry in result.watches { entry.status is :tripped })
-
-  claim has_true_verdict(result, thresholds)
+  // Who is named. They're movers, the biggest first, and there are some exactly when there's drift.
   claim result.has_drifted() == (result.responsible.size > 0)
-  claim lists_only_in(result.newcomers, recent, reference)
-  claim lists_only_in(result.disappearances, reference, recent)
-  claim is_most_frequent_first(result.newcomers) and is_most_frequent_first(result.disappearances)
-  claim is_ranked(result.movers)
-  claim if reference.total > 0 and recent.total > 0 {
-    result.movers.sum(mover => mover.counts.reference) == reference.total
-      and result.movers.sum(mover => mover.counts.recent) == recent.total
-  }
-
-  claim if reference.total > 0 and recent.total > 0 {
-    has_groups_of(result.movers, reference, recent, thresholds)
-  }
-
-  claim every mover in result.movers { has_true_shares(mover, result.totals) }
-  claim if reference.total > 0 and recent.total > 0 {
-    is_ratio(
-      result.distance,
-      result.movers.sum(mover => gap(mover.counts, result.totals)),
-      2 * reference.total * recent.total,
-    )
-  } else {
-    result.distance == 0.0 and result.p_value == 1.0 and result.movers.is_empty()
-  }
-
-  claim if reference.total > 0 and recent.total > 0 {
-    is_ratio(result.new_share, items_only_in(recent, reference), recent.total)
-      and identical(result.chance_distance, chance_distance(result.movers, result.totals))
-  } else {
-    result.new_share == 0.0 and result.chance_distance == 0.0
-  }
-
-  claim if reference.total > 0 and recent.total > 0 {
-    spread = spread_p_value(result.movers, result.totals, thresholds.min_expected)
-    is_least_p_value(result.p_value, spread, result.movers)
-  }
-
-  claim if result.has_drifted() {
-    follows_blame_rule(
-      result.responsible,
-      result.movers,
-      result.totals,
-      result.distance - result.chance_distance,
-      thresholds.min_distance,
-      thresholds.max_p_value,
-    )
-  }
-
-  // Whatever that rule is, it names only movers, the biggest first, and enough of them.
-  claim if result.has_drifted() {
-    accounts_for(result.responsible, result.totals, result.distance - result.chance_distance)
-  }
-
+  claim is_ranked(result.responsible)
   claim every named in result.responsible {
     any mover in result.movers { identical(named, mover) }
   }
 
-  claim is_ranked(result.responsible)
-
-  // It doesn't let off a mover that would be a drift by itself, or blame one that didn't move.
-  claim if result.has_drifted() {
-    includes_every_lone_drift(
-      result.responsible, result.movers, result.totals, thresholds.min_distance,
-      thresholds.max_p_value,
-    ) and excludes_the_unmoved(result.responsible, result.movers, result.totals)
-  }
+  claim if result.has_drifted() { has_true_blame(result, thresholds) }
 
   totals = totals_of(reference, recent)
   var report = Report {
@@ -245,36 +210,34 @@ fn movers_between<C: Key + Copy + Owned>(
   rank(parts, totals)
 }
 
-// Whether each category has one mover, with its own counts, unless it's pooled. There's at most one
-// pool, so if the counts add up to the totals, it has all the rest.
-spec fn has_groups_of<C: Key + Copy + Owned>(
-  movers: [Mover<C>],
-  reference: Mix<C>,
-  recent: Mix<C>,
-  thresholds: Thresholds,
-) -> Bool {
-  opaque
-  totals = Counts { reference: reference.total, recent: recent.total }
-  tests = category_count(reference, recent) + 1
-  has_one_each = every category: C {
-    counts = counts_of(category, reference, recent)
-    is_alone = counts.both() > 0
-      and stands_alone(counts, totals, tests, thresholds.min_expected, thresholds.max_p_value)
-    movers.count(mover => mover.group == :category(category)) == if is_alone { 1 } else { 0 }
+// With fewer items than this expected in a group, the chi-square test's p-values are too small.
+const min_expected_for_chi_square = 5
+
+// The chi-square test sees a change that's spread thinly over many categories, which their own
+// tests would miss. It's only given the common ones, since it overrates a single item where none
+// was expected.
+fn spread_p_value<C>(movers: [Mover<C>], totals: Counts, min_expected: Positive) -> Fraction {
+  proved require totals.reference > 0 and totals.recent > 0
+  proved require movers.sum(mover => mover.counts.reference) == totals.reference
+  proved require movers.sum(mover => mover.counts.recent) == totals.recent
+
+  claim never panics
+  claim terminates
+  claim before chi_square_test(given) {
+    every counts in given { is_expected(counts, totals, max(min_expected, 5)) }
   }
 
-  has_one_each and movers.count(mover => mover.group == :pooled) <= 1 and every mover in movers {
-    mover.p_value == own_p_value(mover.counts, totals, tests)
-      and if mover.group is :category(category) {
-        mover.counts == counts_of(category, reference, recent)
-      }
-  }
+  needed = max(min_expected, min_expected_for_chi_square)
+  rows = movers.map(mover => mover.counts)
+  prove rows.sum(counts => counts.reference) == totals.reference
+  prove rows.sum(counts => counts.recent) == totals.recent
+  common = rows.filter(counts => is_common(counts, totals, needed))
+  prove common.sum(counts => counts.reference) <= rows.sum(counts => counts.reference)
+  prove common.sum(counts => counts.recent) <= rows.sum(counts => counts.recent)
+  chi_square_p_value(common)
 }
 
-spec fn counts_of<C: Key + Copy + Owned>(category: C, reference: Mix<C>, recent: Mix<C>) -> Counts {
-  Counts { reference: reference.count_of(category), recent: recent.count_of(category) }
-}
-
+// The report's p-value is the least of the chi-square test's and the movers' own.
 fn least_p_value<C>(spread: Fraction, movers: [Mover<C>]) -> Fraction {
   claim never panics
   claim is_least_p_value(result, spread, movers)
@@ -285,50 +248,6 @@ fn least_p_value<C>(spread: Fraction, movers: [Mover<C>]) -> Fraction {
   }
 
   least
-}
-
-spec fn is_least_p_value<C>(p_value: F64, spread: F64, movers: [Mover<C>]) -> Bool {
-  p_value <= spread
-    and (every mover in movers { p_value <= mover.p_value })
-    and (p_value == spread or any mover in movers { p_value == mover.p_value })
-}
-
-// Whether what the verdict says is true of the report.
-spec fn has_true_verdict<C>(report: Report<C>, thresholds: Thresholds) -> Bool {
-  has_enough =
-    report.totals.reference >= thresholds.min_items and report.totals.recent >= thresholds.min_items
-  is_all_pooled = every mover in report.movers { mover.group is :pooled }
-  is_large = report.distance >= thresholds.min_distance
-  is_significant = report.p_value <= thresholds.max_p_value
-  is_drift = is_large and is_significant and is_beyond_chance(report, thresholds)
-  is_largely_new = report.newcomers.size > 0 and report.new_share >= thresholds.min_distance
-  has_tripped = any entry in report.watches { entry.status is :tripped }
-  is_quiet = has_enough and not is_drift and not has_tripped
-  can_tell = is_quiet and not is_all_pooled and not is_largely_new
-  is_mostly_pooled = any mover in report.movers {
-    mover.group is :pooled and 2 * mover.counts.recent > report.totals.recent
-  }
-
-  match report.verdict {
-    :too_few_items => not has_enough
-    :drift => has_enough and is_drift
-    :watch_tripped => has_enough and not is_drift and has_tripped
-    :too_sparse => is_quiet and is_all_pooled
-    :too_many_new => is_quiet and not is_all_pooled and is_largely_new
-    :too_noisy => can_tell and is_large and is_significant
-    :mostly_pooled => can_tell and not (is_large and is_significant) and is_mostly_pooled
-    :not_large => can_tell and not is_mostly_pooled and not is_large
-    :not_significant => can_tell and not is_mostly_pooled and is_large and not is_significant
-  }
-}
-
-// Whether the distance passes either of README.md's two checks against chance.
-spec fn is_beyond_chance<C>(report: Report<C>, thresholds: Thresholds) -> Bool {
-  significant_movers_reach(
-    report.movers, report.totals, thresholds.min_distance, thresholds.max_p_value,
-  )
-    or report.distance * report.distance - thresholds.min_distance * thresholds.min_distance
-      >= report.chance_distance * report.chance_distance
 }
 
 // Returns the verdict for a report whose numbers have been worked out.
@@ -358,31 +277,4 @@ fn judge<C>(report: Report<C>, thresholds: Thresholds) -> Verdict {
 
 fn is_majority_pool<C>(mover: Mover<C>, totals: Counts) -> Bool {
   mover.group is :pooled and 2 * mover.counts.recent > totals.recent
-}
-
-// With fewer items than this expected in a group, the chi-square test's p-values are too small.
-const min_expected_for_chi_square = 5
-
-// The chi-square test sees a change that's spread thinly over many categories, which their own
-// tests would miss. It's only given the common ones, since it overrates a single item where none
-// was expected.
-fn spread_p_value<C>(movers: [Mover<C>], totals: Counts, min_expected: Positive) -> Fraction {
-  proved require totals.reference > 0 and totals.recent > 0
-  proved require movers.sum(mover => mover.counts.reference) == totals.reference
-  proved require movers.sum(mover => mover.counts.recent) == totals.recent
-
-  claim never panics
-  claim terminates
-  claim before chi_square_test(given) {
-    every counts in given { is_expected(counts, totals, max(min_expected, 5)) }
-  }
-
-  needed = max(min_expected, min_expected_for_chi_square)
-  rows = movers.map(mover => mover.counts)
-  prove rows.sum(counts => counts.reference) == totals.reference
-  prove rows.sum(counts => counts.recent) == totals.recent
-  common = rows.filter(counts => is_common(counts, totals, needed))
-  prove common.sum(counts => counts.reference) <= rows.sum(counts => counts.reference)
-  prove common.sum(counts => counts.recent) <= rows.sum(counts => counts.recent)
-  chi_square_p_value(common)
 }
