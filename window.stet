@@ -14,6 +14,14 @@ pub data Span {
   block_size: Positive? = 1000,
 }
 
+// Whether a block that holds `items` can take another. With no block size, it always can.
+fn Span.has_room(self, items: Size) -> Bool {
+  match @block_size {
+    some(size) => items < size
+    none => true
+  }
+}
+
 // The live blocks, oldest first. The last one is being filled. There's no running mix beside them,
 // so an item costs one lookup and no category has to be subtracted when a block expires.
 internal type Window<C: Key + Copy + Owned> {
@@ -45,7 +53,7 @@ internal fn Window.add(edit self, category: C) {
 
   // Most items need no rotation, and find their block only once.
   edit newest = @blocks[@blocks.size - 1]
-  if @span.block_size != newest.total {
+  if @span.has_room(newest.total) {
     newest.increase(category, 1)
     return
   }
@@ -54,9 +62,7 @@ internal fn Window.add(edit self, category: C) {
   @blocks[@blocks.size - 1].increase(category, 1)
 }
 
-// Counts a batch, leaving each block with as many items as `add` would. Blocks that the batch
-// would both start and push out are never made, so a huge one costs no more than filling the
-// window.
+// Counts a batch, leaving each block with as many items as `add` would.
 internal fn Window.add_batch(edit self, batch: Mix<C>) fails CountError {
   spec one_by_one = with_more((old self).sizes(), (old self).span, batch.total)
 
@@ -68,47 +74,82 @@ internal fn Window.add_batch(edit self, batch: Mix<C>) fails CountError {
   claim if succeeds { @has_added_batch(old self, batch) }
 
   newest = @blocks.size - 1
-  filled = @blocks[newest].total
-  if @span.block_size is some(size) and batch.total > size - filled {
-    room = size - filled
-    started = (batch.total - room).ceil_div(size)
-    proof fills_further(@sizes(), @span, size, started, batch.total)
-
-    // A batch that pushes out all the old blocks leaves only its own items, which fit in a mix.
-    keeps_old_blocks = started < @span.blocks
-    if keeps_old_blocks and @would_overflow(started, batch.total) { fail :too_many }
-
-    // The older part fills the newest block, and any that are skipped.
-    skipped = max(started - @span.blocks, 0)
-    (older, newer) = split(batch, room + skipped * size, edit @rng)
-    prove newer.total.ceil_div(size) == started - skipped
-    if keeps_old_blocks { @blocks[newest].absorb(older) }
-    fresh = into_blocks(newer, size, edit @rng)
-    spec filled_up = @live()
-    spec added = fresh
-    @push_all(fresh)
-
-    // The live blocks are now the old ones that didn't expire, and then the fresh ones.
-    spec expired = min(max(newest + 1 + started - @span.blocks, 0), newest + 1)
-    prove identical(@live(), filled_up[expired..] + added)
-    prove every at in 0..added.size - 1 { added[at].total == size }
-    prove every at in 0..one_by_one.size { @live()[at].total == one_by_one[at] }
-    prove if keeps_old_blocks {
-      identical(filled_up[expired..], (old self).live()[expired..newest] + [filled_up[newest]])
-    }
-
-    // Nothing of the batch is lost, unless a block that it went into has expired.
-    prove if started == @span.blocks and room == 0 { older.total == 0 }
-    prove every category: C {
-      items_of(@live(), category)
-          == items_of(filled_up[expired..], category) + items_of(added, category)
-        and older.count_of(category) + items_of(added, category) == batch.count_of(category)
-        and older.count_of(category) <= older.total
-    }
+  if @span.block_size is some(size) and batch.total > size - @blocks[newest].total {
+    @add_across_blocks(batch, size)
   } else {
+    // It all goes in the newest block.
     proof fills_newest(@sizes(), @span, batch.total)
     if @would_overflow(0, batch.total) { fail :too_many }
     @blocks[newest].absorb(batch)
+  }
+}
+
+// How a batch falls into blocks, when it's too large for the newest.
+data Spill {
+  // How many of its items fill up the newest block.
+  room: Int,
+  // How many blocks the rest of them start.
+  started: Int,
+  // How many of those they push out again. These are never made, so a huge batch costs no more than
+  // filling the window.
+  skipped: Int,
+}
+
+// `filled` is how many items the newest block already has.
+fn Spill.of(items: Size, filled: Size, block_size: Positive, blocks: Positive) -> Spill {
+  proved require filled <= block_size and items > block_size - filled
+
+  room = block_size - filled
+  started = (items - room).ceil_div(block_size)
+  Spill { room, started, skipped: max(started - blocks, 0) }
+}
+
+// Does add_batch's job for a batch that's too large for the newest block.
+fn Window.add_across_blocks(edit self, batch: Mix<C>, size: Positive) fails CountError {
+  proved require @span.block_size == size and batch.total > size - @blocks[@blocks.size - 1].total
+
+  spec one_by_one = with_more((old self).sizes(), (old self).span, batch.total)
+
+  claim never panics
+  claim terminates
+  claim fails == (one_by_one.sum() > max_total)
+  claim if fails { identical(self, old self) }
+  claim if succeeds { @sizes() == one_by_one and @has_added_batch(old self, batch) }
+
+  newest = @blocks.size - 1
+  Spill { room, started, skipped } =
+    Spill.of(batch.total, @blocks[newest].total, size, @span.blocks)
+  proof fills_further(@sizes(), @span, size, started, batch.total)
+
+  // A batch that pushes out all the old blocks leaves only its own items, which fit in a mix.
+  keeps_old_blocks = started < @span.blocks
+  if keeps_old_blocks and @would_overflow(started, batch.total) { fail :too_many }
+
+  // The older part fills the newest block, and any that are skipped.
+  (older, newer) = split(batch, room + skipped * size, edit @rng)
+  prove newer.total.ceil_div(size) == started - skipped
+  if keeps_old_blocks { @blocks[newest].absorb(older) }
+  fresh = into_blocks(newer, size, edit @rng)
+  spec filled_up = @live()
+  spec added = fresh
+  @push_all(fresh)
+
+  // The live blocks are now the old ones that didn't expire, and then the fresh ones.
+  spec expired = min(max(newest + 1 + started - @span.blocks, 0), newest + 1)
+  prove identical(@live(), filled_up[expired..] + added)
+  prove every at in 0..added.size - 1 { added[at].total == size }
+  prove every at in 0..one_by_one.size { @live()[at].total == one_by_one[at] }
+  prove if keeps_old_blocks {
+    identical(filled_up[expired..], (old self).live()[expired..newest] + [filled_up[newest]])
+  }
+
+  // Nothing of the batch is lost, unless a block that it went into has expired.
+  prove if started == @span.blocks and room == 0 { older.total == 0 }
+  prove every category: C {
+    items_of(@live(), category)
+        == items_of(filled_up[expired..], category) + items_of(added, category)
+      and older.count_of(category) + items_of(added, category) == batch.count_of(category)
+      and older.count_of(category) <= older.total
   }
 }
 

@@ -16,6 +16,13 @@ test "without a block size, only the caller rotates, and quiet blocks age items 
   expect window.recent() == Mix<Int>.new()
 }
 
+test "a batch fills up the newest block, starts others, and skips those that it would push out" {
+  expect Spill.of(23, filled: 4, block_size: 10, blocks: 3)
+    == Spill { room: 6, started: 2, skipped: 0 }
+  expect Spill.of(51, filled: 10, block_size: 10, blocks: 4)
+    == Spill { room: 0, started: 6, skipped: 2 }
+}
+
 type Few = Int where 1 <= it <= 4
 type Count = Int where 0 <= it <= 6
 type Step = add(Few) | rotate | add_batch([Count; 4])
