@@ -74,7 +74,8 @@ internal fn Window.add_batch(edit self, batch: Mix<C>) fails CountError {
   claim if succeeds { @has_added_batch(old self, batch) }
 
   newest = @blocks.size - 1
-  if @span.block_size is some(size) and batch.total > size - @blocks[newest].total {
+  filled = @blocks[newest].total
+  if @span.block_size is some(size) and batch.total > size - filled {
     @add_across_blocks(batch, size)
   } else {
     // It all goes in the newest block.
@@ -96,7 +97,7 @@ data Spill {
 }
 
 // `filled` is how many items the newest block already has.
-fn Spill.of(items: Size, filled: Size, block_size: Positive, blocks: Positive) -> Spill {
+inline fn Spill.of(items: Size, filled: Size, block_size: Positive, blocks: Positive) -> Spill {
   proved require filled <= block_size and items > block_size - filled
 
   room = block_size - filled
@@ -105,7 +106,7 @@ fn Spill.of(items: Size, filled: Size, block_size: Positive, blocks: Positive) -
 }
 
 // Does add_batch's job for a batch that's too large for the newest block.
-fn Window.add_across_blocks(edit self, batch: Mix<C>, size: Positive) fails CountError {
+inline fn Window.add_across_blocks(edit self, batch: Mix<C>, size: Positive) fails CountError {
   proved require @span.block_size == size and batch.total > size - @blocks[@blocks.size - 1].total
 
   spec one_by_one = with_more((old self).sizes(), (old self).span, batch.total)
