@@ -1,5 +1,7 @@
 // Keeps the counts of a stream's recent items in rotating blocks.
 
+part window_spec, proofs/window
+
 import random { Rng }
 import ./filling { fills_further, fills_newest, with_more, with_one_more }
 import ./mix { CountError, Mix, max_total, too_many_items }
@@ -128,30 +130,12 @@ inline fn Window.add_across_blocks(edit self, batch: Mix<C>, size: Positive) fai
 
   // The older part fills the newest block, and any that are skipped.
   (older, newer) = split(batch, room + skipped * size, edit @rng)
-  prove newer.total.ceil_div(size) == started - skipped
   if keeps_old_blocks { @blocks[newest].absorb(older) }
   fresh = into_blocks(newer, size, edit @rng)
-  spec filled_up = @live()
+  spec topped_up = @live()
   spec added = fresh
   @push_all(fresh)
-
-  // The live blocks are now the old ones that didn't expire, and then the fresh ones.
-  spec expired = min(max(newest + 1 + started - @span.blocks, 0), newest + 1)
-  prove identical(@live(), filled_up[expired..] + added)
-  prove every at in 0..added.size - 1 { added[at].total == size }
-  prove every at in 0..one_by_one.size { @live()[at].total == one_by_one[at] }
-  prove if keeps_old_blocks {
-    identical(filled_up[expired..], (old self).live()[expired..newest] + [filled_up[newest]])
-  }
-
-  // Nothing of the batch is lost, unless a block that it went into has expired.
-  prove if started == @span.blocks and room == 0 { older.total == 0 }
-  prove every category: C {
-    items_of(@live(), category)
-        == items_of(filled_up[expired..], category) + items_of(added, category)
-      and older.count_of(category) + items_of(added, category) == batch.count_of(category)
-      and older.count_of(category) <= older.total
-  }
+  proof spill_adds_batch(old self, self, batch, size, started, older, topped_up, added)
 }
 
 // Whether the blocks that outlast some rotations, and `more` items, come to more than 2^56.
@@ -226,67 +210,4 @@ internal fn Window.recent(self) -> Mix<C> {
   }
 
   recent
-}
-
-internal spec fn Window.live(self) -> [Mix<C>] { @blocks.items() }
-
-// Whether the item went in the newest block, after a rotation if that was full, and no other count
-// changed.
-internal spec fn Window.has_added(self, before: Window<C>, category: C) -> Bool {
-  blocks = before.live()
-  is_full = before.span.block_size is some(limit) and blocks[blocks.size - 1].total >= limit
-  ready = if is_full { rotated(blocks, before.span) } else { blocks }
-  newest = ready.size - 1
-  @span == before.span
-    and @live().size == ready.size
-    and identical(@live()[..newest], ready[..newest])
-    and @live()[newest].has_gained(ready[newest], category, 1)
-}
-
-internal spec fn Window.sizes(self) -> [Int] { @live().map(block => block.total) }
-
-// Whether the blocks that are kept have lost nothing, only the newest of them has changed, and the
-// rest is from the batch. That's all of the batch, unless a block that it went into has expired.
-internal spec fn Window.has_added_batch(self, before: Window<C>, batch: Mix<C>) -> Bool {
-  blocks = before.live()
-  filled = blocks[blocks.size - 1].total
-  started = if @span.block_size is some(size) { max(filled + batch.total - 1, 0) / size } else { 0 }
-  expired = max(blocks.size + started - @span.blocks, 0)
-  first_used = if @span.block_size == filled { blocks.size } else { blocks.size - 1 }
-  kept = blocks[min(expired, blocks.size)..]
-  untouched = max(kept.size - 1, 0)
-  @span == before.span
-    and @live().size >= kept.size
-    and identical(@live()[..untouched], kept[..untouched])
-    and every category: C {
-      gain = items_of(@live(), category) - items_of(kept, category)
-      0 <= gain <= batch.count_of(category)
-        and (expired > first_used or gain == batch.count_of(category))
-    }
-}
-
-internal spec fn Window.has_rotated(self, before: Window<C>) -> Bool {
-  @span == before.span and identical(@live(), rotated(before.live(), @span))
-}
-
-internal spec fn Window.adds_up_to(self, recent: Mix<C>) -> Bool {
-  recent.total == @live().sum(block => block.total) and every category: C {
-    recent.count_of(category) == @live().sum(block => block.count_of(category))
-  }
-}
-
-// An empty block, after as many of the newest ones as leave room for it.
-spec fn rotated<C: Key + Copy + Owned>(blocks: [Mix<C>], span: Span) -> [Mix<C>] {
-  blocks[max(0, blocks.size + 1 - span.blocks)..] + [Mix<C>.new()]
-}
-
-spec fn items_of<C: Key + Copy + Owned>(blocks: [Mix<C>], category: C) -> Int {
-  blocks.sum(block => block.count_of(category))
-}
-
-// So an i128 can hold the items of any number of blocks.
-proof fn items_fit<C: Key + Copy + Owned>(blocks: [Mix<C>]) {
-  claim 0 <= blocks.sum(block => block.total) <= blocks.size * max_total
-
-  if blocks.size > 0 { items_fit(blocks[..blocks.size - 1]) }
 }
