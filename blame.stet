@@ -40,15 +40,8 @@ internal fn responsible_movers<C: Copy>(
 
   prove are_within(movers, totals)
   bar = find_bar(movers, totals, excess)
-  prove shift_from(movers, totals, 1) == movers.sum(mover => gap(mover.counts, totals))
-  prove bar > 0 or every mover in movers { gap(mover.counts, totals) == 0 }
-  named = filter_by_bar(movers, totals, bar, min_distance, max_p_value)
-
-  // Those who are named include all that were needed.
-  spec moved = named.sum(mover => gap(mover.counts, totals))
-  proof gaps_fit(movers, totals)
-  proof more_is_half_too(shift_from(movers, totals, bar), moved, totals, excess)
-  named
+  proof named_do_enough(movers, totals, excess, bar, min_distance, max_p_value)
+  filter_by_bar(movers, totals, bar, min_distance, max_p_value)
 }
 
 // Returns the bar. It takes one mover even if there's no excess.
@@ -67,34 +60,19 @@ fn find_bar<C>(movers: [Mover<C>], totals: Counts, excess: F64) -> i128 {
     shift: Move.of(mover.counts, totals).shift(),
   })
 
-  proof gaps_fit(movers, totals)
-  prove every step in steps { step.shift >= 0 and step.strikingness >= 0 }
-  prove steps.sum(step => step.shift) == movers.sum(mover => gap(mover.counts, totals))
   spec unsorted = steps
   steps.sort_by(step => -step.strikingness)
-  prove every step in steps { step.shift >= 0 }
-  prove steps.sum(step => step.shift) == movers.sum(mover => gap(mover.counts, totals))
-  prove steps.sum(step => step.shift) <= 2 * totals.reference * totals.recent
+  proof steps_add_up(movers, totals, unsorted, steps)
 
   var moved: i128 = 0
   for at, step in steps {
     invariant moved == steps[..at].sum(each => each.shift)
     invariant at == 0 or not is_half_of_excess(moved, totals, excess)
 
-    spec before = moved
     prove 0 <= moved and moved + step.shift <= steps.sum(each => each.shift)
     moved += step.shift
     if reaches_half(moved, totals, excess) {
-      proof sums_around(steps, at)
-      proof same_sums(movers, totals, unsorted, steps, step.strikingness)
-      proof same_sums(movers, totals, unsorted, steps, step.strikingness + 1)
-      proof more_is_half_too(moved, shift_from(movers, totals, step.strikingness), totals, excess)
-      proof more_is_half_too(
-        shift_from(movers, totals, step.strikingness + 1),
-        before,
-        totals,
-        excess,
-      )
+      proof stops_at_the_bar(movers, totals, excess, unsorted, steps, at)
       return step.strikingness
     }
   }

@@ -2,6 +2,94 @@
 
 part of blame
 
+// Those who are named include all that it took to reach the bar. That's above 0 if any group moved.
+proof fn named_do_enough<C: Copy>(
+  movers: [Mover<C>],
+  totals: Counts,
+  excess: F64,
+  bar: Int,
+  min_distance: F64,
+  max_p_value: F64,
+) {
+  require are_within(movers, totals) and is_the_bar(bar, movers, totals, excess)
+  require movers.sum(mover => mover.counts.reference) == totals.reference
+  require movers.sum(mover => mover.counts.recent) == totals.recent
+
+  spec named = all_named_at(movers, totals, bar, min_distance, max_p_value)
+  claim accounts_for(named, totals, excess)
+  claim bar > 0 or every mover in movers { gap(mover.counts, totals) == 0 }
+
+  prove shift_from(movers, totals, 1) == movers.sum(mover => gap(mover.counts, totals))
+  spec moved = named.sum(mover => gap(mover.counts, totals))
+  gaps_fit(movers, totals)
+  more_is_half_too(shift_from(movers, totals, bar), moved, totals, excess)
+}
+
+// Whether `unsorted` has each mover's step, and `steps` has the same ones in some order.
+spec fn are_steps_for<C>(
+  movers: [Mover<C>],
+  totals: Counts,
+  unsorted: [Step],
+  steps: [Step],
+) -> Bool {
+  are_within(movers, totals)
+    and is_permutation(unsorted, steps)
+    and unsorted.size == movers.size
+    and every at, mover in movers {
+      unsorted[at].strikingness == strikingness(mover.counts, totals)
+        and unsorted[at].shift == gap(mover.counts, totals)
+    }
+}
+
+proof fn steps_add_up<C>(movers: [Mover<C>], totals: Counts, unsorted: [Step], steps: [Step]) {
+  require are_steps_for(movers, totals, unsorted, steps)
+  require movers.sum(mover => mover.counts.reference) == totals.reference
+  require movers.sum(mover => mover.counts.recent) == totals.recent
+
+  claim every step in steps { step.shift >= 0 }
+  claim steps.sum(step => step.shift) == movers.sum(mover => gap(mover.counts, totals))
+  claim steps.sum(step => step.shift) <= 2 * totals.reference * totals.recent
+
+  gaps_fit(movers, totals)
+  prove every step in unsorted { step.shift >= 0 }
+  prove unsorted.sum(step => step.shift) == movers.sum(mover => gap(mover.counts, totals))
+  permutation_sum(unsorted, steps, step => step.shift)
+}
+
+// The first step that brings the shifts to half of the excess sets the bar.
+proof fn stops_at_the_bar<C>(
+  movers: [Mover<C>],
+  totals: Counts,
+  excess: F64,
+  unsorted: [Step],
+  steps: [Step],
+  at: Int,
+) {
+  require are_steps_for(movers, totals, unsorted, steps) and 0 <= at < steps.size
+  require movers.sum(mover => mover.counts.reference) == totals.reference
+  require movers.sum(mover => mover.counts.recent) == totals.recent
+  require every later in 0..steps.size {
+    every earlier in 0..later { steps[earlier].strikingness >= steps[later].strikingness }
+  }
+
+  spec bar = steps[at].strikingness
+  spec before = steps[..at].sum(step => step.shift)
+  spec after = before + steps[at].shift
+
+  require is_half_of_excess(after, totals, excess)
+  require at == 0 or not is_half_of_excess(before, totals, excess)
+
+  claim is_the_bar(bar, movers, totals, excess)
+
+  steps_add_up(movers, totals, unsorted, steps)
+  prove 0 <= before <= after <= steps.sum(step => step.shift)
+  sums_around(steps, at)
+  same_sums(movers, totals, unsorted, steps, bar)
+  same_sums(movers, totals, unsorted, steps, bar + 1)
+  more_is_half_too(after, shift_from(movers, totals, bar), totals, excess)
+  more_is_half_too(shift_from(movers, totals, bar + 1), before, totals, excess)
+}
+
 // Sorting the steps doesn't change the shifts of those that reach a bar.
 proof fn same_sums<C>(
   movers: [Mover<C>],
@@ -10,13 +98,7 @@ proof fn same_sums<C>(
   steps: [Step],
   bar: Int,
 ) {
-  require are_within(movers, totals)
-    and is_permutation(unsorted, steps)
-    and unsorted.size == movers.size
-  require every at, mover in movers {
-    unsorted[at].strikingness == strikingness(mover.counts, totals)
-      and unsorted[at].shift == gap(mover.counts, totals)
-  }
+  require are_steps_for(movers, totals, unsorted, steps)
 
   claim shift_from(movers, totals, bar)
     == steps.sum(step => if step.strikingness >= bar { step.shift } else { 0 })
