@@ -58,5 +58,3 @@ None.
 - A summary's usual places come from the report's shares, which are floats, so a half can go either way:
   0.15% is shown as 0.1%, and 0.25% as 0.3%. Its extra places come from the exact shares, with a half
   rounded up, so it tells two shares apart even if they agree in the 15 places that a report keeps.
-- A summary's `max_listed` cuts a watch's responsible categories short, but never leaves out a tripped
-  watch.
