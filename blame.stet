@@ -38,7 +38,6 @@ internal fn responsible_movers<C: Copy>(
   claim includes_every_lone_drift(result, movers, totals, min_distance, max_p_value)
   claim excludes_the_unmoved(result, movers, totals)
 
-  prove are_within(movers, totals)
   bar = find_bar(movers, totals, excess)
   proof named_do_enough(movers, totals, excess, bar, min_distance, max_p_value)
   filter_by_bar(movers, totals, bar, min_distance, max_p_value)

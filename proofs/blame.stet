@@ -51,9 +51,7 @@ proof fn steps_add_up<C>(movers: [Mover<C>], totals: Counts, unsorted: [Step], s
   claim steps.sum(step => step.shift) <= 2 * totals.reference * totals.recent
 
   gaps_fit(movers, totals)
-  prove every step in unsorted { step.shift >= 0 }
   prove unsorted.sum(step => step.shift) == movers.sum(mover => gap(mover.counts, totals))
-  permutation_sum(unsorted, steps, step => step.shift)
 }
 
 // The first step that brings the shifts to half of the excess sets the bar.
@@ -82,11 +80,9 @@ proof fn stops_at_the_bar<C>(
   claim is_the_bar(bar, movers, totals, excess)
 
   steps_add_up(movers, totals, unsorted, steps)
-  prove 0 <= before <= after <= steps.sum(step => step.shift)
   sums_around(steps, at)
   same_sums(movers, totals, unsorted, steps, bar)
   same_sums(movers, totals, unsorted, steps, bar + 1)
-  more_is_half_too(after, shift_from(movers, totals, bar), totals, excess)
   more_is_half_too(shift_from(movers, totals, bar + 1), before, totals, excess)
 }
 

@@ -57,13 +57,8 @@ proof fn spill_adds_batch<C: Key + Copy + Owned>(
   prove identical(after.live(), topped_up[expired..] + added)
   prove every at in 0..added.size - 1 { added[at].total == size }
   prove every at in 0..one_by_one.size { after.live()[at].total == one_by_one[at] }
-  prove if started < span.blocks {
-    identical(topped_up[expired..], blocks[expired..newest] + [topped_up[newest]])
-  }
 
   spec kept = blocks[expired..]
-  spec untouched = max(kept.size - 1, 0)
-  prove identical(after.live()[..untouched], kept[..untouched])
   prove every category: C {
     items_of(topped_up[expired..], category)
       == items_of(kept, category) + if started < span.blocks { older.count_of(category) } else { 0 }
