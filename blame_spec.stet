@@ -1,5 +1,5 @@
 // Says who is responsible for a drift. Only claims use this, and it's kept apart from the code in
-// blame.stet that it checks.
+// blame.stet that it checks. They share only `strikingness`, whose formula is left to tests.
 //
 // follows_blame_rule is the exact rule. The three after it don't depend on that rule: they say what
 // the list owes its reader, whatever the rule is.

@@ -38,6 +38,7 @@ internal fn Move.shift(self) -> i128 { @rise().abs() }
 // A move as a report gives it, in fractions that are rounded down.
 internal data Shares { reference: Fraction, recent: Fraction, shift: Fraction }
 
+// This is inline because a report calls it for every mover, and is slower without that.
 internal inline fn Shares.of(counts: Counts, totals: Counts) -> Shares {
   proved require totals.reference > 0 and totals.recent > 0
   proved require counts.reference <= totals.reference and counts.recent <= totals.recent

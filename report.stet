@@ -3,7 +3,7 @@
 part report_spec, summary
 
 import ./blame {
-  accounts_for, all_account_for, follows_blame_rule, excludes_the_unmoved,
+  accounts_for, all_account_for, excludes_the_unmoved, follows_blame_rule,
   includes_every_lone_drift, responsible_movers,
 }
 import ./chance { chance_distance, passes_chance_check, significant_movers_reach }

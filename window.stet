@@ -107,7 +107,8 @@ inline fn Spill.of(items: Size, filled: Size, block_size: Positive, blocks: Posi
   Spill { room, started, skipped: max(started - blocks, 0) }
 }
 
-// Does add_batch's job for a batch that's too large for the newest block.
+// Does add_batch's job for a batch that's too large for the newest block. This and Spill.of are
+// inline because small batches are slower without that.
 inline fn Window.add_across_blocks(edit self, batch: Mix<C>, size: Positive) fails CountError {
   proved require @span.block_size == size and batch.total > size - @blocks[@blocks.size - 1].total
 
